@@ -1,0 +1,15 @@
+# Notes
+
+## Open questions about the spec
+- **May one key serve several trips?** The spec doesn't say. If it did, and only the key went into the tags, a good trip's log and seal could stand in for a bad trip's. So the logger and the inspector both give a trip name, such as a consignment number, and the chain starts from it. A name must be used only once with a key.
+- **What if the seal is edited or lost?** The spec's seal holds a count and the last tag, and anyone who cuts a log can read both off what's left. So the seal has a keyed tag of its own. A seal that's absent or doesn't fit is reported as such, and not as a truncation, since there's then no count to trust.
+- **Are 64-bit tags enough?** They're what SipHash gives. A guess at one succeeds once in 2^64 tries, and can't be tried without the key. But whoever has the key can write any log, and that includes the inspector.
+
+## Rules that must always hold
+1. A log that the package wrote and nobody changed verifies clean.
+2. Each tag depends on its reading's time, sensor and temperature, and on the tag before it, so altering a reading invalidates every later tag.
+3. The position that's reported is never later than the first reading that differs from what was tagged.
+4. No reading at or after that position is marked good.
+5. A log shorter than its sealed count is reported as truncated, even when every tag in it is valid.
+6. Nobody without the key can make a shortened log look clean, whatever they do to the seal.
+7. The key is never printed or written into the log.

@@ -1,0 +1,29 @@
+// The secret that tags are made with. This is the only module that can see its bytes.
+import siphash
+
+const key_size = 16
+
+sealed Hidden
+
+// A key can't be printed, logged, compared or encoded, and nothing gives its bytes back.
+pub type Key { bytes: Hidden<[u8; key_size]> }
+
+pub data WrongKeySize { size: Size }
+
+WrongKeySize is Shown {
+  fn text(self) -> Text { "a key has {key_size} bytes, but this one has {@size}" }
+}
+
+// Makes a key from 16 secret, random bytes.
+pub fn Key.new(bytes: [u8]) -> Key fails WrongKeySize {
+  claim fails == (bytes.size != 16)
+
+  if bytes.size != key_size { fail WrongKeySize { size: bytes.size } }
+  var own = [u8(0); key_size]
+  own.copy_from(bytes)
+  Key { bytes: Hidden(own) }
+}
+
+// Returns SipHash-2-4 of the message. It isn't a method, since the package's users could then call
+// it, and tag anything.
+pub fn keyed_hash(key: Key, message: [u8]) -> u64 { siphash.siphash(reveal key.bytes, message) }

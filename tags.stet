@@ -1,0 +1,61 @@
+// The bytes that go into each kind of tag. Stored logs depend on them, so they must never change.
+//
+// Numbers are little-endian. Each message ends with a letter for its kind, so that a tag of one
+// kind can't be passed off as another.
+import ./key { Key, keyed_hash }
+
+pub type Tag = u64
+
+pub data Reading {
+  time: Moment,
+  sensor: u64,
+  // In thousandths of a degree Celsius, so 4.5 °C is 4_500.
+  millidegrees: i32,
+}
+
+// Returns the tag that a trip's chain starts from. It isn't stored.
+pub fn trip_tag(key: Key, trip: Str) -> Tag {
+  var message = copy trip.bytes
+  message.push('T')
+  keyed_hash(key, message)
+}
+
+pub fn reading_tag(key: Key, position: Size, previous: Tag, reading: Reading) -> Tag {
+  keyed_hash(key, reading_message(position, previous, reading))
+}
+
+pub fn reading_message(position: Size, previous: Tag, reading: Reading) -> [u8; 37] {
+  var message = [u8(0); 37]
+  message.store_le64(0, u64(position))
+  message.store_le64(8, previous)
+  message.store_le64(16, u64.wrap(reading.time.micros()))
+  message.store_le64(24, reading.sensor)
+  message.store_le32(32, u32.wrap(reading.millidegrees))
+  message[36] = 'R'
+  message
+}
+
+// Nothing about a reading, or its place in the chain, can change without changing what's hashed.
+pub proof fn reading_message_omits_nothing(
+  position: Size,
+  previous: Tag,
+  reading: Reading,
+  other_position: Size,
+  other_previous: Tag,
+  other: Reading,
+) {
+  require reading_message(position, previous, reading)
+    == reading_message(other_position, other_previous, other)
+
+  claim position == other_position and previous == other_previous and reading == other
+
+  message = reading_message(position, previous, reading)
+  other_message = reading_message(other_position, other_previous, other)
+  prove message.load_le64(0) == position and other_message.load_le64(0) == other_position
+  prove message.load_le64(8) == previous and other_message.load_le64(8) == other_previous
+  prove message.load_le64(16) == u64.wrap(reading.time.micros())
+  prove other_message.load_le64(16) == u64.wrap(other.time.micros())
+  prove reading.time == other.time
+  prove reading.sensor == other.sensor
+  prove reading.millidegrees == other.millidegrees
+}

@@ -22,6 +22,16 @@ test "the tags are those that another SipHash gives for the format" {
     == [0x54b3_27f4_2f72_cf3e, 0x621a_3997_72a3_3ae5, 0x38fc_572d_3042_3852]
 }
 
+test "the seals are those that another SipHash gives for the format" {
+  expect Logger.new(sample_key(), "truck 7").seal()
+    == Seal { count: 0, last_tag: 0x47df_2efc_37c4_c104, tag: 0x84e5_be33_9671_ab0e }
+
+  var logger = Logger.new(sample_key(), "truck 7")
+  for reading in known_readings { _ = logger.record(reading) }
+  expect logger.seal()
+    == Seal { count: 3, last_tag: 0x38fc_572d_3042_3852, tag: 0xcb20_070d_b117_c701 }
+}
+
 test "altering a reading changes its tag and every later one, and no earlier one" {
   var readings = sample_readings(6)
   before = tags_of(sample_key(), "truck 7", readings)

@@ -35,6 +35,20 @@ pub fn reading_message(position: Size, previous: Tag, reading: Reading) -> [u8; 
   message
 }
 
+// `start` is the trip's tag, so a seal fits only the trip that it was made for.
+pub fn seal_tag(key: Key, start: Tag, count: Size, last_tag: Tag) -> Tag {
+  keyed_hash(key, seal_message(start, count, last_tag))
+}
+
+pub fn seal_message(start: Tag, count: Size, last_tag: Tag) -> [u8; 25] {
+  var message = [u8(0); 25]
+  message.store_le64(0, u64(count))
+  message.store_le64(8, last_tag)
+  message.store_le64(16, start)
+  message[24] = 'S'
+  message
+}
+
 // Nothing about a reading, or its place in the chain, can change without changing what's hashed.
 pub proof fn reading_message_omits_nothing(
   position: Size,
@@ -58,4 +72,19 @@ pub proof fn reading_message_omits_nothing(
   prove reading.time == other.time
   prove reading.sensor == other.sensor
   prove reading.millidegrees == other.millidegrees
+}
+
+// Nor can a seal's count or last tag.
+pub proof fn seal_message_omits_nothing(
+  start: Tag,
+  count: Size,
+  last_tag: Tag,
+  other_start: Tag,
+  other_count: Size,
+  other_last_tag: Tag,
+) {
+  require seal_message(start, count, last_tag)
+    == seal_message(other_start, other_count, other_last_tag)
+
+  claim start == other_start and count == other_count and last_tag == other_last_tag
 }

@@ -1,20 +1,23 @@
 // A temperature log that shows whether anyone has edited it.
 //
 // A Logger gives each reading a keyed tag, which also covers the tag before it, and seals the
-// count and the last tag when the trip ends.
+// count and the last tag when the trip ends. `verify` replays the log with the same key.
 
 pub module
 
 must be proved
 must only panic explicitly
 
-import ./key as keys
-import ./tags { reading_tag, seal_tag, trip_tag }
+import ./key as keys { keyed_hash }
+import ./tags { reading_message, reading_tag, seal_tag, trip_tag }
 
 pub type Key = keys.Key
 pub type WrongKeySize = keys.WrongKeySize
 pub type Reading = tags.Reading
 pub type Tag = tags.Tag
+
+// A reading and its tag, as the host stores them.
+pub data Entry { reading: Reading, tag: Tag }
 
 // How a log ended. Its own tag stops someone who cuts the log from writing a seal to match.
 pub data Seal { count: Size, last_tag: Tag, tag: Tag }
@@ -50,4 +53,75 @@ pub fn Logger.seal(take self) -> Seal {
   claim result.count == old @count and result.last_tag == old @last_tag
 
   Seal { count: @count, last_tag: @last_tag, tag: seal_tag(@key, @start, @count, @last_tag) }
+}
+
+// What `verify` found. `first_bad` is the position, from 0, of the first tag that doesn't fit.
+pub type Verdict { size: Size, pub readonly first_bad: Size? }
+
+// The first reading whose tag doesn't fit is bad, and all those after it are unverified.
+pub type Status = good | bad | unverified
+
+// Says whether the reading at a position can be trusted. One that isn't in the log is unverified.
+pub fn Verdict.status(self, position: Size) -> Status {
+  if position >= @size { return :unverified }
+  first_bad = @first_bad else return :good
+  if position < first_bad { :good } else if position == first_bad { :bad } else { :unverified }
+}
+
+// Replays a log, given the key and the trip's name that it was written with.
+pub fn verify(key: Key, trip: Str, log: [Entry]) -> Verdict {
+  spec start = trip_tag(key, trip)
+
+  // The position is that of the first tag that doesn't fit, and there's none only if they all do.
+  claim if result.first_bad is some(at) {
+    at < log.size and fits_up_to(key, start, log, at) and not fits(key, start, log, at)
+  } else {
+    fits_up_to(key, start, log, log.size)
+  }
+
+  // A reading is good exactly when it's in the log and before that position.
+  claim every i: Size {
+    (result.status(i) == :good) == (i < (result.first_bad else log.size))
+  }
+
+  claim every i: Size { (result.status(i) == :bad) == (result.first_bad == i) }
+
+  Verdict { size: log.size, first_bad: find_bad_tag(key, trip_tag(key, trip), log) }
+}
+
+// Each hash takes the stored tag before it, and not the last hash's result, so the processor can
+// overlap them. The two are equal for as long as the loop runs.
+fn find_bad_tag(key: Key, start: Tag, log: [Entry]) -> Size? {
+  claim never allocates
+
+  var previous = start
+  for position, entry in log {
+    invariant previous == tag_before(start, log, position) and fits_up_to(key, start, log, position)
+
+    if entry.tag != reading_tag(key, position, previous, entry.reading) { return position }
+    previous = entry.tag
+  }
+
+  none
+}
+
+// The claims are written in terms of these definitions, which are never compiled.
+
+pub spec fn tag_before(start: Tag, log: [Entry], position: Int) -> Tag {
+  require 0 <= position <= log.size
+
+  if position == 0 { start } else { log[position - 1].tag }
+}
+
+// Whether an entry's tag is the keyed hash of its position, the tag before it and its reading.
+pub spec fn fits(key: Key, start: Tag, log: [Entry], position: Size) -> Bool {
+  position < log.size
+    and log[position].tag == keyed_hash(
+      key,
+      reading_message(position, tag_before(start, log, position), log[position].reading),
+    )
+}
+
+pub spec fn fits_up_to(key: Key, start: Tag, log: [Entry], end: Size) -> Bool {
+  every position in 0..end { fits(key, start, log, position) }
 }

@@ -1,9 +1,17 @@
 import ./samples { Field, altered, sample_key, sample_readings }
 
+fn write_log(key: Key, trip: Str, readings: [Reading]) -> (List<Entry>, Seal) {
+  var logger = Logger.new(key, trip), log = List<Entry>()
+  for reading in readings { log.push(Entry { reading, tag: logger.record(reading) }) }
+  (log, logger.seal())
+}
+
 fn tags_of(key: Key, trip: Str, readings: [Reading]) -> List<Tag> {
-  var logger = Logger.new(key, trip), result = List<Tag>()
-  for reading in readings { result.push(logger.record(reading)) }
-  result
+  write_log(key, trip, readings).0.map(entry => entry.tag)
+}
+
+fn sample_log(count: Size, trip: Str = "truck 7") -> (List<Entry>, Seal) {
+  write_log(sample_key(), trip, sample_readings(count))
 }
 
 const known_readings: List<Reading> = [
@@ -46,4 +54,26 @@ test "another key or trip gives other tags" {
   ours = tags_of(sample_key(), "truck 7", readings)
   (first_byte, trip) = each((u8(1), "truck 7"), (u8(0), "truck 8"), (u8(0), ""))
   expect not tags_of(sample_key(first_byte), trip, readings).any(tag => ours.has(tag))
+}
+
+test "an edited reading is bad, those before it are good, and those after it are unverified" {
+  var log = sample_log(5).0
+  log[2].reading = altered(log[2].reading, each(Field.all))
+  verdict = verify(sample_key(), "truck 7", log)
+  expect verdict.first_bad == 2
+  expect List.filled_by(6, i => verdict.status(i))
+    == [:good, :good, :bad, :unverified, :unverified, :unverified]
+}
+
+test "a change to any one bit of a tag is found at that tag" {
+  var log = sample_log(3).0
+  position = each(0..3)
+  log[position].tag ^= u64(1) << each(0..64)
+  expect verify(sample_key(), "truck 7", log).first_bad == position
+}
+
+test "nothing is good under the wrong key or trip" {
+  (first_byte, trip) = each((u8(1), "truck 7"), (u8(0), "truck 8"))
+  verdict = verify(sample_key(first_byte), trip, sample_log(3).0)
+  expect List.filled_by(3, i => verdict.status(i)) == [:bad, :unverified, :unverified]
 }

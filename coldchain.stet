@@ -9,7 +9,7 @@ must be proved
 must only panic explicitly
 
 import ./key as keys { keyed_hash }
-import ./tags { reading_message, reading_tag, seal_tag, trip_tag }
+import ./tags { reading_message, reading_tag, seal_message, seal_tag, trip_tag }
 
 pub type Key = keys.Key
 pub type WrongKeySize = keys.WrongKeySize
@@ -56,7 +56,25 @@ pub fn Logger.seal(take self) -> Seal {
 }
 
 // What `verify` found. `first_bad` is the position, from 0, of the first tag that doesn't fit.
-pub type Verdict { size: Size, pub readonly first_bad: Size? }
+pub type Verdict { size: Size, pub readonly first_bad: Size?, pub readonly ending: Ending }
+
+// How the end of a log compares with its seal.
+pub type Ending =
+  // The log has the sealed count and the sealed last tag.
+  | complete
+  // The log is short of the sealed count by this many readings.
+  | truncated(Size)
+  // The log is over the sealed count by this many readings.
+  | overlong(Size)
+  // The log has the sealed count, but ends with another tag.
+  | wrong_last_tag
+  // The seal was edited, or is for another key or trip, so readings may be missing.
+  | bad_seal
+  // There's no seal, so readings may be missing.
+  | no_seal
+
+// Whether every tag fits and the log is all that was sealed.
+pub fn Verdict.is_clean(self) -> Bool { @first_bad is none and @ending is :complete }
 
 // The first reading whose tag doesn't fit is bad, and all those after it are unverified.
 pub type Status = good | bad | unverified
@@ -68,15 +86,16 @@ pub fn Verdict.status(self, position: Size) -> Status {
   if position < first_bad { :good } else if position == first_bad { :bad } else { :unverified }
 }
 
-// Replays a log, given the key and the trip's name that it was written with.
-pub fn verify(key: Key, trip: Str, log: [Entry]) -> Verdict {
-  spec start = trip_tag(key, trip)
+// Replays a log, given the key and the trip's name that it was written with. A log that has no
+// seal is never clean, but its readings are still checked.
+pub fn verify(key: Key, trip: Str, log: [Entry], seal: Seal?) -> Verdict {
+  spec origin = trip_tag(key, trip)
 
   // The position is that of the first tag that doesn't fit, and there's none only if they all do.
   claim if result.first_bad is some(at) {
-    at < log.size and fits_up_to(key, start, log, at) and not fits(key, start, log, at)
+    at < log.size and fits_up_to(key, origin, log, at) and not fits(key, origin, log, at)
   } else {
-    fits_up_to(key, start, log, log.size)
+    fits_up_to(key, origin, log, log.size)
   }
 
   // A reading is good exactly when it's in the log and before that position.
@@ -86,7 +105,35 @@ pub fn verify(key: Key, trip: Str, log: [Entry]) -> Verdict {
 
   claim every i: Size { (result.status(i) == :bad) == (result.first_bad == i) }
 
-  Verdict { size: log.size, first_bad: find_bad_tag(key, trip_tag(key, trip), log) }
+  // A log is truncated exactly when it's shorter than a genuine seal says, whether or not its tags
+  // fit.
+  claim (result.ending is :truncated(_))
+    == (seal is some(given) and is_genuine(key, origin, given) and log.size < given.count)
+  claim if result.ending is :truncated(missing) {
+    seal is some(given) and log.size + missing == given.count
+  }
+
+  // It's clean exactly when every tag fits, and a genuine seal has its count and its last tag.
+  claim result.is_clean()
+    == (fits_up_to(key, origin, log, log.size)
+      and seal is some(given)
+      and is_seal_of(key, origin, log, given))
+
+  start = trip_tag(key, trip)
+  Verdict {
+    size: log.size,
+    first_bad: find_bad_tag(key, start, log),
+    ending: compare_with_seal(key, start, log, seal),
+  }
+}
+
+fn compare_with_seal(key: Key, start: Tag, log: [Entry], given: Seal?) -> Ending {
+  seal = given else return :no_seal
+  if seal.tag != seal_tag(key, start, seal.count, seal.last_tag) { return :bad_seal }
+  if log.size < seal.count { return :truncated(seal.count - log.size) }
+  if log.size > seal.count { return :overlong(log.size - seal.count) }
+  last_tag = log.last()?.tag else start
+  if last_tag == seal.last_tag { :complete } else { :wrong_last_tag }
 }
 
 // Each hash takes the stored tag before it, and not the last hash's result, so the processor can
@@ -124,4 +171,15 @@ pub spec fn fits(key: Key, start: Tag, log: [Entry], position: Size) -> Bool {
 
 pub spec fn fits_up_to(key: Key, start: Tag, log: [Entry], end: Size) -> Bool {
   every position in 0..end { fits(key, start, log, position) }
+}
+
+// Whether a seal's tag is the keyed hash of its trip, its count and its last tag.
+pub spec fn is_genuine(key: Key, start: Tag, seal: Seal) -> Bool {
+  seal.tag == keyed_hash(key, seal_message(start, seal.count, seal.last_tag))
+}
+
+pub spec fn is_seal_of(key: Key, start: Tag, log: [Entry], seal: Seal) -> Bool {
+  is_genuine(key, start, seal)
+    and seal.count == log.size
+    and seal.last_tag == tag_before(start, log, log.size)
 }

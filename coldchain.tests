@@ -57,23 +57,93 @@ test "another key or trip gives other tags" {
 }
 
 test "an edited reading is bad, those before it are good, and those after it are unverified" {
-  var log = sample_log(5).0
+  var (log, seal) = sample_log(5)
   log[2].reading = altered(log[2].reading, each(Field.all))
-  verdict = verify(sample_key(), "truck 7", log)
-  expect verdict.first_bad == 2
+  verdict = verify(sample_key(), "truck 7", log, seal)
+  expect verdict.first_bad == 2 and verdict.ending == :complete and not verdict.is_clean()
   expect List.filled_by(6, i => verdict.status(i))
     == [:good, :good, :bad, :unverified, :unverified, :unverified]
 }
 
 test "a change to any one bit of a tag is found at that tag" {
-  var log = sample_log(3).0
+  var (log, seal) = sample_log(3)
   position = each(0..3)
   log[position].tag ^= u64(1) << each(0..64)
-  expect verify(sample_key(), "truck 7", log).first_bad == position
+  verdict = verify(sample_key(), "truck 7", log, seal)
+  expect verdict.first_bad == position
+  expect verdict.ending == if position == 2 { :wrong_last_tag } else { :complete }
 }
 
 test "nothing is good under the wrong key or trip" {
   (first_byte, trip) = each((u8(1), "truck 7"), (u8(0), "truck 8"))
-  verdict = verify(sample_key(first_byte), trip, sample_log(3).0)
+  (log, seal) = sample_log(3)
+  verdict = verify(sample_key(first_byte), trip, log, seal)
+  expect verdict.ending == :bad_seal
   expect List.filled_by(3, i => verdict.status(i)) == [:bad, :unverified, :unverified]
+}
+
+test "an unchanged log is clean, even if it's empty or out of time order" (
+  trip: Text,
+  readings: List<Reading>,
+) {
+  (log, seal) = write_log(sample_key(), trip, readings)
+  verdict = verify(sample_key(), trip, log, seal)
+  expect verdict.is_clean()
+  for i in 0..log.size { expect verdict.status(i) == :good }
+}
+
+test "a log that's cut anywhere is truncated, though every tag in it fits" {
+  (log, seal) = sample_log(4)
+  kept = each(0..4)
+  verdict = verify(sample_key(), "truck 7", log[..kept], seal)
+  expect verdict.ending == :truncated(4 - kept)
+    and verdict.first_bad is none
+    and not verdict.is_clean()
+  for i in 0..4 {
+    expect verdict.status(i) == if i < kept { :good } else { :unverified }
+  }
+}
+
+test "a log that's both edited and cut is reported as both" {
+  var (log, seal) = sample_log(5)
+  log[1].reading.millidegrees = 0
+  verdict = verify(sample_key(), "truck 7", log[..3], seal)
+  expect verdict.first_bad == 1 and verdict.ending == :truncated(2)
+}
+
+test "a cut can't be hidden by rewriting the seal, or by borrowing another trip's" {
+  (log, seal) = sample_log(5)
+  forged = each(
+    Seal { ..seal, count: 3 },
+    Seal { ..seal, count: 3, last_tag: log[2].tag },
+    Seal { count: 3, last_tag: log[2].tag, tag: log[2].tag },
+    Seal { count: 3, last_tag: log[2].tag, tag: log[3].tag },
+    sample_log(3, "truck 8").1,
+  )
+
+  verdict = verify(sample_key(), "truck 7", log[..3], forged)
+  expect verdict.ending == :bad_seal and not verdict.is_clean()
+}
+
+test "a log with no seal isn't clean, but its readings are checked" {
+  verdict = verify(sample_key(), "truck 7", sample_log(3).0, none)
+  expect verdict.ending == :no_seal and verdict.status(2) == :good and not verdict.is_clean()
+  expect not verify(sample_key(), "truck 7", [], none).is_clean()
+}
+
+test "a reading that's added after the seal is bad" {
+  var (log, seal) = sample_log(3)
+  log.push(log[2])
+  verdict = verify(sample_key(), "truck 7", log, seal)
+  expect verdict.first_bad == 3 and verdict.ending == :overlong(1)
+}
+
+test "if a trip's name is reused, one log's seal still doesn't fit the other log" {
+  (_, seal) = sample_log(3)
+  longer = verify(sample_key(), "truck 7", sample_log(5).0, seal)
+  expect longer.ending == :overlong(2) and not longer.is_clean()
+
+  (other_log, _) = write_log(sample_key(), "truck 7", known_readings)
+  other = verify(sample_key(), "truck 7", other_log, seal)
+  expect other.ending == :wrong_last_tag and not other.is_clean()
 }

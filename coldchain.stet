@@ -183,3 +183,7 @@ pub spec fn is_seal_of(key: Key, start: Tag, log: [Entry], seal: Seal) -> Bool {
     and seal.count == log.size
     and seal.last_tag == tag_before(start, log, log.size)
 }
+
+pub spec fn Logger.is_for(self, key: Key, start: Tag) -> Bool {
+  identical(@key, key) and @start == start
+}

@@ -1,0 +1,156 @@
+// Laws that follow a log from the logger to the verifier. This file is only here for its proofs,
+// and the package's users can't import it.
+//
+// No proof can show that SipHash is hard to forge. So the laws about tampering say that it's either
+// reported, or else the log holds the right hash of a message that the logger never tagged.
+import ./coldchain { Entry, Key, Logger, Reading, Seal, fits_up_to, is_seal_of, tag_before, verify }
+import ./key as keys { keyed_hash }
+import ./tags {
+  Tag, reading_message, reading_message_omits_nothing, seal_message, seal_message_omits_nothing,
+  trip_tag,
+}
+
+pub data Written { log: List<Entry>, seal: Seal }
+
+// Does what a logger's host does on one trip.
+pub fn write(key: Key, trip: Str, readings: [Reading]) -> Written {
+  spec start = trip_tag(key, trip)
+
+  claim result.log.size == readings.size
+  claim every i in 0..readings.size { result.log[i].reading == readings[i] }
+  claim fits_up_to(key, start, result.log, readings.size)
+  claim is_seal_of(key, start, result.log, result.seal)
+
+  var logger = Logger.new(key, trip), log = List<Entry>()
+  for done, reading in readings {
+    invariant log.size == done and logger.count == done and logger.is_for(key, start)
+    invariant logger.last_tag == tag_before(start, log, done) and fits_up_to(key, start, log, done)
+    invariant every i in 0..done { log[i].reading == readings[i] }
+
+    log.push(Entry { reading, tag: logger.record(reading) })
+  }
+
+  Written { log, seal: logger.seal() }
+}
+
+pub proof fn unchanged_log_is_clean(key: Key, trip: Str, readings: [Reading]) {
+  claim if write(key, trip, readings) returns written {
+    verify(key, trip, written.log, written.seal).is_clean()
+  }
+}
+
+// `found` is any log at all, so this covers one whose tags are all valid, and one that was edited
+// too.
+pub proof fn short_log_is_truncated(key: Key, trip: Str, readings: [Reading], found: [Entry]) {
+  require found.size < readings.size
+
+  claim if write(key, trip, readings) returns written {
+    verify(key, trip, found, written.seal).ending is :truncated(missing)
+      and missing == readings.size - found.size
+  }
+}
+
+// Nobody is blamed for readings that come before the first change.
+pub proof fn untouched_readings_stay_good(
+  key: Key,
+  trip: Str,
+  readings: [Reading],
+  found: [Entry],
+  seal: Seal?,
+  at: Size,
+) {
+  require at < found.size, at < readings.size
+
+  claim if write(key, trip, readings) returns written {
+    if every i in 0..=at { found[i] == written.log[i] } {
+      verify(key, trip, found, seal).status(at) == :good
+    }
+  }
+}
+
+// A reading that was changed or added is never marked good, and the reported position is no later
+// than it.
+pub proof fn changed_reading_is_found(
+  key: Key,
+  trip: Str,
+  readings: [Reading],
+  found: [Entry],
+  seal: Seal?,
+  at: Size,
+) {
+  require at < found.size, at >= readings.size or found[at].reading != readings[at]
+
+  claim if write(key, trip, readings) returns written
+      and verify(key, trip, found, seal) returns verdict {
+    (verdict.first_bad is some(reported) and reported <= at and verdict.status(at) != :good)
+      or is_forged_entry(key, trip_tag(key, trip), written.log, found, at)
+  } by {
+    if write(key, trip, readings) returns written {
+      start = trip_tag(key, trip)
+      prove every i in 0..written.log.size {
+        message_at(start, written.log, i) != message_at(start, found, at)
+      } by {
+        if message_at(start, written.log, i) == message_at(start, found, at) {
+          reading_message_omits_nothing(
+            i,
+            tag_before(start, written.log, i),
+            written.log[i].reading,
+            at,
+            tag_before(start, found, at),
+            found[at].reading,
+          )
+        }
+      }
+    }
+  }
+}
+
+// A shortened log is never clean, whatever seal comes with it.
+pub proof fn cut_cannot_be_hidden(
+  key: Key,
+  trip: Str,
+  readings: [Reading],
+  found: [Entry],
+  seal: Seal?,
+) {
+  require found.size < readings.size
+
+  claim if write(key, trip, readings) returns written
+      and verify(key, trip, found, seal) returns verdict {
+    not verdict.is_clean()
+      or (seal is some(given) and is_forged_seal(key, trip_tag(key, trip), written.seal, given))
+  }
+
+  if write(key, trip, readings) returns written and seal is some(given) {
+    start = trip_tag(key, trip)
+    real = written.seal
+    if seal_message(start, given.count, given.last_tag)
+        == seal_message(start, real.count, real.last_tag) {
+      seal_message_omits_nothing(
+        start, given.count, given.last_tag, start, real.count, real.last_tag,
+      )
+    }
+  }
+}
+
+spec fn message_at(start: Tag, log: [Entry], at: Size) -> [u8; 37] {
+  require at < log.size
+
+  reading_message(at, tag_before(start, log, at), log[at].reading)
+}
+
+// Whether `found[at]` has the right hash of a message that isn't among those of the real log.
+spec fn is_forged_entry(key: Key, start: Tag, real: [Entry], found: [Entry], at: Size) -> Bool {
+  require at < found.size
+
+  message = message_at(start, found, at)
+  found[at].tag == keyed_hash(key, message)
+    and every i in 0..real.size { message_at(start, real, i) != message }
+}
+
+// Whether `found` has the right hash of a message that isn't the real seal's.
+spec fn is_forged_seal(key: Key, start: Tag, real: Seal, found: Seal) -> Bool {
+  message = seal_message(start, found.count, found.last_tag)
+  found.tag == keyed_hash(key, message)
+    and message != seal_message(start, real.count, real.last_tag)
+}

@@ -147,3 +147,61 @@ test "if a trip's name is reused, one log's seal still doesn't fit the other log
   other = verify(sample_key(), "truck 7", other_log, seal)
   expect other.ending == :wrong_last_tag and not other.is_clean()
 }
+
+// A step's number picks a position in the log as it then stands.
+type Tampering =
+  | alter(u8, Field)
+  | set_tag(u8, Tag)
+  | remove(u8)
+  | repeat(u8)
+  | swap(u8, u8)
+  | cut(u8)
+  | copy_from_other_trip(u8)
+
+fn tamper(edit log: List<Entry>, step: Tampering) {
+  size = log.size
+  if size == 0 { return }
+  match step {
+    :alter(pick, field) => {
+      edit entry = log[Int(pick) % size]
+      entry.reading = altered(entry.reading, field)
+    }
+    :set_tag(pick, tag) => log[Int(pick) % size].tag = tag
+    :remove(pick) => _ = log.remove(Int(pick) % size)
+    :repeat(pick) => log.insert(Int(pick) % size, log[Int(pick) % size])
+    :swap(a, b) => log.swap(Int(a) % size, Int(b) % size)
+    :cut(pick) => log.truncate(Int(pick) % size)
+    :copy_from_other_trip(pick) =>
+      log[Int(pick) % size] = sample_log(size, "truck 8").0[Int(pick) % size]
+  }
+}
+
+// The model hashes nothing. It has the log as it was written, and just compares the two.
+test "the verdict agrees with a comparison against the original" (
+  count: u8,
+  steps: List<Tampering>,
+) {
+  (original, seal) = sample_log(count)
+  var log = copy original
+  for step in steps { tamper(edit log, step) }
+
+  var same = 0
+  while same < log.size and same < original.size and log[same] == original[same] { same += 1 }
+
+  verdict = verify(sample_key(), "truck 7", log, seal)
+  expect verdict.is_clean() == (log == original)
+  expect verdict.first_bad == if same < log.size { some(same) } else { none }
+  expect (verdict.ending is :truncated(_)) == (log.size < original.size)
+  for i in 0..=log.size {
+    expect verdict.status(i)
+      == if i < same { :good } else if i == same and i < log.size { :bad } else { :unverified }
+  }
+}
+
+test "ten years of readings verify, and an edit to the last one is found" {
+  count = 10 * 365 * 24 * 12
+  var (log, seal) = sample_log(count)
+  expect verify(sample_key(), "truck 7", log, seal).is_clean()
+  log[count - 1].reading.millidegrees += 1
+  expect verify(sample_key(), "truck 7", log, seal).first_bad == count - 1
+}

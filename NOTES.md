@@ -13,3 +13,11 @@
 5. A log shorter than its sealed count is reported as truncated, even when every tag in it is valid.
 6. Nobody without the key can make a shortened log look clean, whatever they do to the seal.
 7. The key is never printed or written into the log.
+
+## Other rules
+- Every reading is tagged as it's given. Times needn't be in order or distinct, and no temperature is refused as implausible.
+- A trip may have no readings, and its name may be empty. Names are compared byte for byte.
+- A key that isn't 16 bytes long is refused, and the failure gives only its size.
+- The wrong key or trip name looks like tampering: the first reading is bad, and so is the seal.
+- A reading that's removed from the middle gives both a bad position and a truncated ending.
+- A reading's status depends only on the tags up to it, and not on the seal. So a log with a bad or missing seal isn't clean, but its readings can be good.

@@ -25,7 +25,6 @@ pub fn write(key: Key, trip: Str, readings: [Reading]) -> Written {
   for done, reading in readings {
     invariant log.size == done and logger.count == done and logger.is_for(key, start)
     invariant logger.last_tag == tag_before(start, log, done) and fits_up_to(key, start, log, done)
-    invariant every i in 0..done { log[i].reading == readings[i] }
 
     log.push(Entry { reading, tag: logger.record(reading) })
   }

@@ -43,7 +43,7 @@ demo/main.stet also stores a log as JSON, and reports each kind of ending. `stet
 - **Use each trip name only once with a key,** and give the inspector the name from the paperwork, not from the log. That's what stops one trip's log from standing in for another's.
 - **Keep the key from whoever might edit the log.** Anyone who has it can write any log. The package can't hide the bytes that you made the key from, so drop your copy.
 - **Store readings and tags exactly.** A time counts to the microsecond, and a tag needs all 64 bits.
-- **To carry on after a restart,** record the stored readings again in a new Logger with the same key and name. Stop if a tag differs from the stored one, since the log was then changed.
+- **To carry on with an unsealed trip after a restart,** record the stored readings again in a new Logger with the same key and name. Stop if a tag differs from the stored one, since the log was then changed. Nothing is sealed yet, so readings that were cut from the end meanwhile go unnoticed, unless the host has kept `logger.count` somewhere safe.
 
 ## The format
 A tag is SipHash-2-4, under the key, of these bytes. Numbers are little-endian, and signed ones are in two's complement.

@@ -13,7 +13,7 @@ pub data Reading {
   millidegrees: i32,
 }
 
-// Returns the tag that a trip's chain starts from. It isn't stored.
+// Returns the tag that a trip's chain starts from.
 pub fn trip_tag(key: Key, trip: Str) -> Tag {
   var message = copy trip.bytes
   message.push('T')

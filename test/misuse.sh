@@ -75,4 +75,24 @@ write 'trace(key)' 'trace(logger)'
 stet run "$program" > "$folder/output" 2>&1 || report "the program that traces a key should run"
 [ "$(grep -c 'Key { bytes: Hidden }' "$folder/output")" = 2 ] || report "a trace should hide the key"
 
+# A logger is sealed once, at the end. With an earlier seal, a log could be cut back and be clean.
+accepted '_ = logger.record(reading)' '_ = logger.seal()'
+refused use-after-move '_ = logger.seal()' '_ = logger.record(reading)'
+refused use-after-move '_ = logger.seal()' '_ = logger.seal()'
+
+# Nor can that seal come from a copy of the logger, or from winding it back.
+refused unmet-trait '_ = (copy logger).seal()'
+refused use-after-move 'var spare = logger' '_ = spare.record(reading)' '_ = logger.seal()'
+accepted 'Console.print("{logger.count} {logger.last_tag}")'
+refused private-field 'logger.count = 0'
+refused private-field 'logger.last_tag = 0'
+refused private-field 'logger.start = 0'
+
+# A verdict can be read, but not improved.
+verdict='var verdict = coldchain.verify(key, "truck 7", log, none)'
+accepted "$verdict" 'Console.print("{verdict.first_bad else 0} {verdict.ending}")'
+refused private-field "$verdict" 'verdict.first_bad = none'
+refused private-field "$verdict" 'verdict.ending = :complete'
+refused private-field "$verdict" 'verdict.size = 2'
+
 exit $status

@@ -40,6 +40,12 @@ test "the seals are those that another SipHash gives for the format" {
     == Seal { count: 3, last_tag: 0x38fc_572d_3042_3852, tag: 0xcb20_070d_b117_c701 }
 }
 
+test "a trip's tag is the one that another SipHash gives for its whole name" {
+  expect Logger.new(sample_key(), "").last_tag == 0x3ff9_4594_6d76_8dfa
+  long_name = " Kühlwagen 7, Zürich → Genève ❄ ".repeat(10)
+  expect Logger.new(sample_key(), long_name).last_tag == 0x9476_84a3_f517_e2ef
+}
+
 test "altering a reading changes its tag and every later one, and no earlier one" {
   var readings = sample_readings(6)
   before = tags_of(sample_key(), "truck 7", readings)
@@ -80,6 +86,24 @@ test "nothing is good under the wrong key or trip" {
   verdict = verify(sample_key(first_byte), trip, log, seal)
   expect verdict.ending == :bad_seal
   expect List.filled_by(3, i => verdict.status(i)) == [:bad, :unverified, :unverified]
+}
+
+test "a log can't stand in for that of a trip whose name is nearly the same" {
+  stem = "x".repeat(each(0, 7, 32, 256, 70_000))
+  (ours, theirs) = each(
+    ("{stem}1", "{stem}2"),
+    ("1{stem}", "2{stem}"),
+    ("{stem}a", "{stem}A"),
+    ("{stem}", "{stem} "),
+    ("{stem}", "{stem}\0"),
+    ("{stem}", "{stem}T"),
+    ("{stem}\u{e9}", "{stem}e\u{301}"),
+  )
+
+  (log, seal) = sample_log(2, theirs)
+  expect verify(sample_key(), theirs, log, seal).is_clean()
+  verdict = verify(sample_key(), ours, log, seal)
+  expect verdict.first_bad == 0 and verdict.ending == :bad_seal
 }
 
 test "an unchanged log is clean, even if it's empty or out of time order" (

@@ -15,10 +15,15 @@ pub data Reading {
 
 // Returns the tag that a trip's chain starts from.
 pub fn trip_tag(key: Key, trip: Str) -> Tag {
+  // The whole name is hashed, exactly as it's given.
+  claim result == keyed_hash(key, trip_message(trip))
+
   var message = copy trip.bytes
   message.push('T')
   keyed_hash(key, message)
 }
+
+pub spec fn trip_message(trip: Str) -> [u8] { trip.bytes + ['T'] }
 
 pub fn reading_tag(key: Key, position: Size, previous: Tag, reading: Reading) -> Tag {
   keyed_hash(key, reading_message(position, previous, reading))
@@ -47,6 +52,13 @@ pub fn seal_message(start: Tag, count: Size, last_tag: Tag) -> [u8; 25] {
   message.store_le64(16, start)
   message[24] = 'S'
   message
+}
+
+// Two trips' names are never hashed as the same bytes, however long or alike they are.
+pub proof fn trip_message_omits_nothing(trip: Str, other: Str) {
+  require trip_message(trip) == trip_message(other)
+
+  claim trip == other
 }
 
 // Nothing about a reading, or its place in the chain, can change without changing what's hashed.

@@ -27,3 +27,10 @@ pub fn Key.new(bytes: [u8]) -> Key fails WrongKeySize {
 // Returns SipHash-2-4 of the message. It isn't a method, since the package's users could then call
 // it, and tag anything.
 pub fn keyed_hash(key: Key, message: [u8]) -> u64 { siphash.siphash(reveal key.bytes, message) }
+
+// Every bit of the secret counts, and the key goes into a tag only as SipHash's key.
+pub proof fn hash_is_siphash_under_the_given_bytes(bytes: [u8], message: [u8]) {
+  require bytes.size == 16
+
+  claim keyed_hash(Key.new(bytes), message) == siphash.siphash_spec(bytes, message, 2, 4)
+}

@@ -30,6 +30,11 @@ pub fn reading_tag(key: Key, position: Size, previous: Tag, reading: Reading) ->
 }
 
 pub fn reading_message(position: Size, previous: Tag, reading: Reading) -> [u8; 37] {
+  claim little_endian(result[0..8]) == position and little_endian(result[8..16]) == previous
+  claim signed_little_endian(result[16..24]) == reading.time.micros()
+  claim little_endian(result[24..32]) == reading.sensor
+  claim signed_little_endian(result[32..36]) == reading.millidegrees and result[36] == 'R'
+
   var message = [u8(0); 37]
   message.store_le64(0, u64(position))
   message.store_le64(8, previous)
@@ -46,12 +51,21 @@ pub fn seal_tag(key: Key, start: Tag, count: Size, last_tag: Tag) -> Tag {
 }
 
 pub fn seal_message(start: Tag, count: Size, last_tag: Tag) -> [u8; 25] {
+  claim little_endian(result[0..8]) == count and little_endian(result[8..16]) == last_tag
+  claim little_endian(result[16..24]) == start and result[24] == 'S'
+
   var message = [u8(0); 25]
   message.store_le64(0, u64(count))
   message.store_le64(8, last_tag)
   message.store_le64(16, start)
   message[24] = 'S'
   message
+}
+
+// The number that some bytes represent in two's complement.
+pub spec fn signed_little_endian(bytes: [u8]) -> Int {
+  span = 1 << (8 * bytes.size)
+  if 2 * little_endian(bytes) < span { little_endian(bytes) } else { little_endian(bytes) - span }
 }
 
 // Two trips' names are never hashed as the same bytes, however long or alike they are.

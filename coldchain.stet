@@ -109,8 +109,21 @@ pub fn verify(key: Key, trip: Str, log: [Entry], seal: Seal?) -> Verdict {
   // fit.
   claim (result.ending is :truncated(_))
     == (seal is some(given) and is_genuine(key, origin, given) and log.size < given.count)
-  claim if result.ending is :truncated(missing) {
-    seal is some(given) and log.size + missing == given.count
+
+  // Each ending means just what its name says, and no log and seal fit two of them.
+  claim match result.ending {
+    :no_seal => seal is none
+    :bad_seal => seal is some(given) and not is_genuine(key, origin, given)
+    :truncated(missing) => seal is some(given) and log.size + missing == given.count
+    :overlong(extra) => seal is some(given)
+      and is_genuine(key, origin, given)
+      and extra > 0
+      and log.size == given.count + extra
+    :wrong_last_tag => seal is some(given)
+      and is_genuine(key, origin, given)
+      and log.size == given.count
+      and given.last_tag != tag_before(origin, log, log.size)
+    :complete => seal is some(given) and is_seal_of(key, origin, log, given)
   }
 
   // It's clean exactly when every tag fits, and a genuine seal has its count and its last tag.

@@ -33,6 +33,9 @@ pub unique type Logger {
 // Starts a trip's log. Never use a trip's name twice with one key, or one of those logs could be
 // passed off as the other.
 pub fn Logger.new(key: Key, trip: Str) -> Logger {
+  claim never panics
+  claim terminates
+
   start = trip_tag(key, trip)
   Logger { key: copy key, start, count: 0, last_tag: start }
 }
@@ -43,14 +46,22 @@ pub fn Logger.record(edit self, reading: Reading) -> Tag {
   claim @last_tag == result and @count == old @count + 1
   claim never allocates
 
+  // No reading is refused, however implausible it is.
+  claim never panics except [count_is_full]
+  claim terminates
+
   @last_tag = reading_tag(@key, @count, @last_tag, reading)
-  @count += 1
+  @count = Size.of(@count + 1) else count_is_full()
   @last_tag
 }
+
+fn count_is_full() -> never { panic("a trip can't have more than 2^56 readings") }
 
 // Ends the trip. This uses the logger up, since a log could be cut back to any earlier seal.
 pub fn Logger.seal(take self) -> Seal {
   claim result.count == old @count and result.last_tag == old @last_tag
+  claim never panics
+  claim terminates
 
   Seal { count: @count, last_tag: @last_tag, tag: seal_tag(@key, @start, @count, @last_tag) }
 }
@@ -74,13 +85,19 @@ pub type Ending =
   | no_seal
 
 // Whether every tag fits and the log is all that was sealed.
-pub fn Verdict.is_clean(self) -> Bool { @first_bad is none and @ending is :complete }
+pub fn Verdict.is_clean(self) -> Bool {
+  claim never panics
+
+  @first_bad is none and @ending is :complete
+}
 
 // The first reading whose tag doesn't fit is bad, and all those after it are unverified.
 pub type Status = good | bad | unverified
 
 // Says whether the reading at a position can be trusted. One that isn't in the log is unverified.
 pub fn Verdict.status(self, position: Size) -> Status {
+  claim never panics
+
   if position >= @size { return :unverified }
   first_bad = @first_bad else return :good
   if position < first_bad { :good } else if position == first_bad { :bad } else { :unverified }
@@ -90,6 +107,10 @@ pub fn Verdict.status(self, position: Size) -> Status {
 // seal is never clean, but its readings are still checked.
 pub fn verify(key: Key, trip: Str, log: [Entry], seal: Seal?) -> Verdict {
   spec origin = trip_tag(key, trip)
+
+  // Whoever edits a log or a seal can't keep the inspector from getting a verdict.
+  claim never panics
+  claim terminates
 
   // The position is that of the first tag that doesn't fit, and there's none only if they all do.
   claim if result.first_bad is some(at) {

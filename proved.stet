@@ -3,6 +3,7 @@
 //
 // No proof can show that SipHash is hard to forge. So the laws about tampering say that it's either
 // reported, or else the log holds the right hash of a message that the logger never tagged.
+// Likewise, two tags are proved to differ unless two messages that were really hashed collide.
 import ./coldchain { Entry, Key, Logger, Reading, Seal, fits_up_to, is_seal_of, tag_before, verify }
 import ./key as keys { keyed_hash }
 import ./tags {
@@ -104,6 +105,29 @@ pub proof fn changed_reading_is_found(
   }
 }
 
+// Once a reading is altered, its tag and every later one are different, so none can be kept.
+pub proof fn altered_reading_changes_later_tags(
+  key: Key,
+  trip: Str,
+  readings: [Reading],
+  altered: [Reading],
+  at: Size,
+  later: Size,
+) {
+  require at <= later, later < readings.size, later < altered.size, altered[at] != readings[at]
+
+  spec start = trip_tag(key, trip)
+
+  claim if write(key, trip, readings) returns real and write(key, trip, altered) returns other {
+    real.log[later].tag != other.log[later].tag
+      or chains_collide(key, start, real.log, start, other.log, later + 1)
+  }
+
+  if write(key, trip, readings) returns real and write(key, trip, altered) returns other {
+    chains_stay_apart(key, start, real.log, start, other.log, at, later)
+  }
+}
+
 // A shortened log is never clean, whatever seal comes with it.
 pub proof fn cut_cannot_be_hidden(
   key: Key,
@@ -129,6 +153,61 @@ pub proof fn cut_cannot_be_hidden(
         start, given.count, given.last_tag, start, real.count, real.last_tag,
       )
     }
+  }
+}
+
+// Two chains that differ in a reading, or in the tag before it, differ in every tag from there on.
+proof fn chains_stay_apart(
+  key: Key,
+  start: Tag,
+  log: [Entry],
+  other_start: Tag,
+  other: [Entry],
+  at: Size,
+  later: Size,
+) {
+  require at <= later, later < log.size, later < other.size
+  require fits_up_to(key, start, log, log.size), fits_up_to(key, other_start, other, other.size)
+  require log[at].reading != other[at].reading
+    or tag_before(start, log, at) != tag_before(other_start, other, at)
+  decreases later
+
+  claim log[later].tag != other[later].tag
+    or chains_collide(key, start, log, other_start, other, later + 1)
+
+  if at < later {
+    chains_stay_apart(key, start, log, other_start, other, at, later - 1)
+  }
+
+  if message_at(start, log, later) == message_at(other_start, other, later) {
+    reading_message_omits_nothing(
+      later,
+      tag_before(start, log, later),
+      log[later].reading,
+      later,
+      tag_before(other_start, other, later),
+      other[later].reading,
+    )
+  }
+}
+
+spec fn collide(key: Key, message: [u8], other: [u8]) -> Bool {
+  message != other and keyed_hash(key, message) == keyed_hash(key, other)
+}
+
+// Whether two logs' messages collide at some position before `end`.
+spec fn chains_collide(
+  key: Key,
+  start: Tag,
+  log: [Entry],
+  other_start: Tag,
+  other: [Entry],
+  end: Int,
+) -> Bool {
+  require 0 <= end, end <= log.size, end <= other.size
+
+  any i in 0..end {
+    collide(key, message_at(start, log, i), message_at(other_start, other, i))
   }
 }
 

@@ -8,7 +8,7 @@ import ./coldchain { Entry, Key, Logger, Reading, Seal, fits_up_to, is_seal_of, 
 import ./key as keys { keyed_hash }
 import ./tags {
   Tag, reading_message, reading_message_omits_nothing, seal_message, seal_message_omits_nothing,
-  trip_tag,
+  trip_message, trip_message_omits_nothing, trip_tag,
 }
 
 pub data Written { log: List<Entry>, seal: Seal }
@@ -156,6 +156,97 @@ pub proof fn cut_cannot_be_hidden(
   }
 }
 
+// One key may serve many trips, and whoever edits a log may have all of their logs. The next three
+// laws hold for any other trip, so a tag that's borrowed from one doesn't count as forged.
+
+// A log and its seal can't stand in for another trip's.
+pub proof fn other_trips_log_is_refused(
+  key: Key,
+  trip: Str,
+  other_trip: Str,
+  other_readings: [Reading],
+) {
+  require trip != other_trip
+
+  spec start = trip_tag(key, trip)
+  spec other_start = trip_tag(key, other_trip)
+
+  claim if write(key, other_trip, other_readings) returns other
+      and verify(key, trip, other.log, other.seal) returns verdict {
+    (verdict.ending is :bad_seal and (other.log.is_empty() or verdict.first_bad == 0))
+      or names_collide(key, trip, other_trip)
+      or collide(key, message_of_seal(start, other.seal), message_of_seal(other_start, other.seal))
+      or chains_collide(key, start, other.log, other_start, other.log, min(1, other.log.size))
+  }
+
+  if trip_message(trip) == trip_message(other_trip) { trip_message_omits_nothing(trip, other_trip) }
+}
+
+// The first entry that was changed or added, in its reading or its tag, is the one that's reported.
+pub proof fn first_change_is_reported(
+  key: Key,
+  trip: Str,
+  readings: [Reading],
+  other_trip: Str,
+  other_readings: [Reading],
+  found: [Entry],
+  seal: Seal?,
+  at: Size,
+) {
+  require trip != other_trip, at < found.size, at <= readings.size
+
+  spec start = trip_tag(key, trip)
+  spec other_start = trip_tag(key, other_trip)
+  spec message = message_at(start, found, at)
+
+  claim if write(key, trip, readings) returns real
+      and write(key, other_trip, other_readings) returns other
+      and is_first_change(real.log, found, at) {
+    verify(key, trip, found, seal).first_bad == at
+      or (found[at].tag == keyed_hash(key, message)
+        and not was_hashed(trip, start, real, message)
+        and not was_hashed(other_trip, other_start, other, message))
+      or names_collide(key, trip, other_trip)
+      or chains_collide(key, start, real.log, other_start, other.log, min(at, other.log.size))
+  }
+
+  if trip_message(trip) == trip_message(other_trip) { trip_message_omits_nothing(trip, other_trip) }
+  if write(key, trip, readings) returns real
+      and write(key, other_trip, other_readings) returns other {
+    if start != other_start and 0 < at < other.log.size {
+      chains_stay_apart(key, start, real.log, other_start, other.log, 0, at - 1)
+    }
+  }
+}
+
+// Any seal but the logger's own is reported as bad.
+pub proof fn changed_seal_is_reported(
+  key: Key,
+  trip: Str,
+  readings: [Reading],
+  other_trip: Str,
+  other_readings: [Reading],
+  found: [Entry],
+  seal: Seal,
+) {
+  require trip != other_trip
+
+  spec start = trip_tag(key, trip)
+  spec message = message_of_seal(start, seal)
+
+  claim if write(key, trip, readings) returns real
+      and write(key, other_trip, other_readings) returns other
+      and seal != real.seal {
+    verify(key, trip, found, seal).ending is :bad_seal
+      or (seal.tag == keyed_hash(key, message)
+        and not was_hashed(trip, start, real, message)
+        and not was_hashed(other_trip, trip_tag(key, other_trip), other, message))
+      or names_collide(key, trip, other_trip)
+  }
+
+  if trip_message(trip) == trip_message(other_trip) { trip_message_omits_nothing(trip, other_trip) }
+}
+
 // Two chains that differ in a reading, or in the tag before it, differ in every tag from there on.
 proof fn chains_stay_apart(
   key: Key,
@@ -195,6 +286,10 @@ spec fn collide(key: Key, message: [u8], other: [u8]) -> Bool {
   message != other and keyed_hash(key, message) == keyed_hash(key, other)
 }
 
+spec fn names_collide(key: Key, trip: Str, other: Str) -> Bool {
+  trip_message(trip) != trip_message(other) and trip_tag(key, trip) == trip_tag(key, other)
+}
+
 // Whether two logs' messages collide at some position before `end`.
 spec fn chains_collide(
   key: Key,
@@ -215,6 +310,23 @@ spec fn message_at(start: Tag, log: [Entry], at: Size) -> [u8; 37] {
   require at < log.size
 
   reading_message(at, tag_before(start, log, at), log[at].reading)
+}
+
+spec fn message_of_seal(start: Tag, seal: Seal) -> [u8; 25] {
+  seal_message(start, seal.count, seal.last_tag)
+}
+
+spec fn is_first_change(real: [Entry], found: [Entry], at: Size) -> Bool {
+  require at < found.size, at <= real.size
+
+  (at == real.size or found[at] != real[at]) and every i in 0..at { found[i] == real[i] }
+}
+
+// Whether the logger hashed a message on this trip, for its name, its seal or any of its readings.
+spec fn was_hashed(trip: Str, start: Tag, written: Written, message: [u8]) -> Bool {
+  message == trip_message(trip)
+    or message == message_of_seal(start, written.seal)
+    or any i in 0..written.log.size { message == message_at(start, written.log, i) }
 }
 
 // Whether `found[at]` has the right hash of a message that isn't among those of the real log.

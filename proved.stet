@@ -84,24 +84,6 @@ pub proof fn changed_reading_is_found(
       and verify(key, trip, found, seal) returns verdict {
     (verdict.first_bad is some(reported) and reported <= at and verdict.status(at) != :good)
       or is_forged_entry(key, trip_tag(key, trip), written.log, found, at)
-  } by {
-    if write(key, trip, readings) returns written {
-      start = trip_tag(key, trip)
-      prove every i in 0..written.log.size {
-        message_at(start, written.log, i) != message_at(start, found, at)
-      } by {
-        if message_at(start, written.log, i) == message_at(start, found, at) {
-          reading_message_omits_nothing(
-            i,
-            tag_before(start, written.log, i),
-            written.log[i].reading,
-            at,
-            tag_before(start, found, at),
-            found[at].reading,
-          )
-        }
-      }
-    }
   }
 }
 
@@ -142,17 +124,6 @@ pub proof fn cut_cannot_be_hidden(
       and verify(key, trip, found, seal) returns verdict {
     not verdict.is_clean()
       or (seal is some(given) and is_forged_seal(key, trip_tag(key, trip), written.seal, given))
-  }
-
-  if write(key, trip, readings) returns written and seal is some(given) {
-    start = trip_tag(key, trip)
-    real = written.seal
-    if seal_message(start, given.count, given.last_tag)
-        == seal_message(start, real.count, real.last_tag) {
-      seal_message_omits_nothing(
-        start, given.count, given.last_tag, start, real.count, real.last_tag,
-      )
-    }
   }
 }
 
@@ -211,6 +182,9 @@ pub proof fn first_change_is_reported(
   }
 
   if trip_message(trip) == trip_message(other_trip) { trip_message_omits_nothing(trip, other_trip) }
+
+  // The two chains start apart and stay apart, so the other trip never hashed this previous tag
+  // at this position.
   if write(key, trip, readings) returns real
       and write(key, other_trip, other_readings) returns other {
     if start != other_start and 0 < at < other.log.size {
@@ -243,8 +217,6 @@ pub proof fn changed_seal_is_reported(
         and not was_hashed(other_trip, trip_tag(key, other_trip), other, message))
       or names_collide(key, trip, other_trip)
   }
-
-  if trip_message(trip) == trip_message(other_trip) { trip_message_omits_nothing(trip, other_trip) }
 }
 
 // Two chains that differ in a reading, or in the tag before it, differ in every tag from there on.
@@ -268,17 +240,6 @@ proof fn chains_stay_apart(
 
   if at < later {
     chains_stay_apart(key, start, log, other_start, other, at, later - 1)
-  }
-
-  if message_at(start, log, later) == message_at(other_start, other, later) {
-    reading_message_omits_nothing(
-      later,
-      tag_before(start, log, later),
-      log[later].reading,
-      later,
-      tag_before(other_start, other, later),
-      other[later].reading,
-    )
   }
 }
 

@@ -88,16 +88,6 @@ pub proof fn reading_message_omits_nothing(
     == reading_message(other_position, other_previous, other)
 
   claim position == other_position and previous == other_previous and reading == other
-
-  message = reading_message(position, previous, reading)
-  other_message = reading_message(other_position, other_previous, other)
-  prove message.load_le64(0) == position and other_message.load_le64(0) == other_position
-  prove message.load_le64(8) == previous and other_message.load_le64(8) == other_previous
-  prove message.load_le64(16) == u64.wrap(reading.time.micros())
-  prove other_message.load_le64(16) == u64.wrap(other.time.micros())
-  prove reading.time == other.time
-  prove reading.sensor == other.sensor
-  prove reading.millidegrees == other.millidegrees
 }
 
 // Nor can a seal's count or last tag.

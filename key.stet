@@ -17,6 +17,7 @@ WrongKeySize is Shown {
 // Makes a key from 16 secret, random bytes.
 pub fn Key.new(bytes: [u8]) -> Key fails WrongKeySize {
   claim fails == (bytes.size != 16)
+  claim if bytes.size != 16 { fails WrongKeySize { size: bytes.size } }
   claim never panics
 
   if bytes.size != key_size { fail WrongKeySize { size: bytes.size } }

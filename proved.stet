@@ -7,8 +7,7 @@
 import ./coldchain { Entry, Key, Logger, Reading, Seal, fits_up_to, is_seal_of, tag_before, verify }
 import ./key as keys { keyed_hash }
 import ./tags {
-  Tag, reading_message, reading_message_omits_nothing, seal_message, seal_message_omits_nothing,
-  trip_message, trip_message_omits_nothing, trip_tag,
+  Tag, reading_message, seal_message, trip_message, trip_message_omits_nothing, trip_tag,
 }
 
 pub data Written { log: List<Entry>, seal: Seal }

@@ -13,6 +13,8 @@
 5. A log shorter than its sealed count is reported as truncated, even when every tag in it is valid.
 6. Nobody without the key can make a shortened log look clean, whatever they do to the seal.
 7. The key is never printed or written into the log.
+8. A log, an entry or a seal from one trip can't stand in for another trip's, however alike their names are.
+9. A logger is sealed once, and can't be copied or used afterward, since a log could be cut back to any earlier seal.
 
 ## Other rules
 - Every reading is tagged as it's given. Times needn't be in order or distinct, and no temperature is refused as implausible.

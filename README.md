@@ -57,19 +57,40 @@ A tag is SipHash-2-4, under the key, of these bytes. Numbers are little-endian, 
 The trip's tag is the first reading's previous tag, and an empty log's last tag. Tagging or verifying a reading allocates nothing and takes about 40 ns, so ten years of readings, five minutes apart, verify in about 40 ms.
 
 ## What's proved
+For every key, trip name, log and seal:
 - A log that the logger wrote and nobody changed verifies clean.
-- Each tag is the keyed hash of a reading, its position and the tag before it. Changing any of those changes the bytes that are hashed.
+- Each tag is SipHash-2-4, under the 16 bytes that were given, of the bytes in the table above. Changing a reading, its position, the tag before it or any part of the trip's name changes the bytes that are hashed.
 - The reported position is that of the first tag that doesn't fit. Every reading before it is marked good, and none from there on. Readings before the first change to a log stay good.
-- A log that's shorter than its seal's count is reported as truncated, with the number missing, whether or not its tags fit. That takes the seal that the logger made, since an edited seal's count can't be trusted.
-- A reading that was changed or added is never marked good, and the reported position is never later than it, unless the log holds the right hash for bytes that the logger tagged for none of the trip's readings.
-- A shortened log is never clean, unless its seal holds the right hash for bytes other than those that the logger sealed.
+- A log that's shorter than its seal's count is reported as truncated, with the number missing, whether or not its tags fit. That takes the seal that the logger made, since an edited seal's count can't be trusted. Each other ending is reported exactly when it applies.
+- Making a key, logging and verifying never panic, unless a trip has more than 2^56 readings, which is checked at run time. Logging and verifying always finish.
+- A key is refused exactly when it isn't 16 bytes long, and the failure holds only its size.
 
-The last two rest on SipHash being too hard to forge without the key, which is assumed and not proved. proved.stet has the laws that span the logger and the verifier.
+These are proved **unless a tag was forged,** which means that an entry holds the right hash of bytes that the logger tagged for none of the trip's readings, or a seal that of bytes other than those that it sealed:
+- A reading that was changed or added is never marked good, and the reported position is never later than it.
+- A shortened log is never clean, whatever seal comes with it.
 
-The compiler refuses a program that prints, logs or encodes a Key or a Logger, or uses a Logger after sealing it. Only key.stet can read a key's bytes, and it passes them to SipHash and nowhere else. The one check left at run time is that a logger's count stays within 2^56.
+These are proved **unless two of the messages involved have the same hash:**
+- Altering a reading changes its tag and every later one.
+- Under another trip's name, a log's seal is bad, and so is its first reading.
+
+These are proved **unless one of those two happened.** Here a tag only counts as forged if the logger never hashed those bytes at all, on this trip or another with the same key, so other trips' logs are no help:
+- The reported position is exactly that of the first entry that was changed or added, even if only its tag was.
+- Any seal but the one that the logger made is reported as bad.
+
+proved.stet has the laws that span the logger and the verifier.
+
+### Where the proofs stop
+- They assume that SipHash's tags are too hard to forge or to make collide without the key, and that Stet's `siphash` keeps its own claim.
+- They take it that the host uses a trip's name once with a key, and hands back what it stored. Storage is the host's job.
+- They say nothing of running out of memory, of timing, or of reading the key out of the process's memory.
+
+## What the compiler refuses
+A program doesn't compile if it prints, logs, encodes or compares a Key, prints, logs, encodes or copies a Logger, uses a Logger after sealing it, or sets a field of a Logger or a Verdict. `trace` hides a key's bytes. test/misuse.sh tries each of those. Making a key, logging and verifying can't print or save anything themselves.
+
+Only key.stet can read a key's bytes, and it passes them to SipHash and nowhere else. No proof rules out a new function that gives them away, or that seals a logger in mid-trip. So test/interface.sh fails when key.stet or the package's interface gains a declaration, until someone has looked at it and added it there.
 
 ## What's only tested
-- That the hash is SipHash-2-4 under the given key, and that the bytes are laid out as above. Tags and seals are compared with ones from OpenSSL's SipHash.
-- That the tags really do differ: every later one after a reading is altered, and all of them under another key or trip name.
-- Which ending is reported for a log that's neither clean nor truncated.
+- That tags and seals match ones from OpenSSL's SipHash, including for an empty name and a long one.
+- That real tags don't collide in the cases tried: after a reading is altered, under another key, and under trip names that are nearly the same.
 - That random edits, removals, repeats, swaps, cuts and splices from another trip get the same verdict as a comparison with the original log.
+- That the message for a refused key doesn't show it, and that the demo's log survives being stored as JSON.

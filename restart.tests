@@ -61,3 +61,57 @@ test "a log that's cut in mid-trip isn't clean after a restart" {
   host.end_trip()
   expect not host.stored.is_clean()
 }
+
+// A step's number picks one of the earlier states of the storage, or a position in the log.
+type Step =
+  | record(i32)
+  | restart
+  | end_trip
+  | cut(u8)
+  | set_temperature(u8, i32)
+  | delete_seal
+  | restore(u8)
+
+test "whatever is done between restarts, a log is only clean if it's all that was recorded" (
+  steps: List<Step>,
+) {
+  var host = Host.new(), recorded = List<Reading>(), states: List<Stored> = [Stored {}]
+  for step in steps + [Step.restart, Step.end_trip] {
+    size = host.stored.log.size
+    match step {
+      :record(millidegrees) => if host.logger is not none {
+        reading = Reading { time: Moment.epoch(), sensor: 1, millidegrees }
+        host.record(reading)
+        recorded.push(reading)
+      }
+      :restart => host.restart()
+      :end_trip => host.end_trip()
+      :cut(pick) => host.stored.log.truncate(Int(pick) % (size + 1))
+      :set_temperature(pick, millidegrees) => if size > 0 {
+        host.stored.log[Int(pick) % size].reading.millidegrees = millidegrees
+      }
+      :delete_seal => host.stored.seal = none
+      :restore(pick) => host.stored = states[Int(pick) % states.size]
+    }
+
+    states.push(host.stored)
+  }
+
+  // Whoever edits the storage may show the inspector any state that it has been in.
+  for state in states {
+    if state.is_clean() { expect state.log.map(entry => entry.reading) == recorded }
+  }
+}
+
+test "a trip that nobody edits is clean, however often the host restarts" (restarts: List<Bool>) {
+  readings = sample_readings(restarts.size)
+  var host = Host.new()
+  for i, reading in readings {
+    if restarts[i] { host.restart() }
+    host.record(reading)
+  }
+
+  host.restart()
+  host.end_trip()
+  expect host.stored.is_clean() and host.stored.log.map(entry => entry.reading) == readings
+}

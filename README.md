@@ -43,7 +43,15 @@ demo/main.stet also stores a log as JSON, and reports each kind of ending. `stet
 - **Use each trip name only once with a key,** and give the inspector the name from the paperwork, not from the log. That's what stops one trip's log from standing in for another's.
 - **Keep the key from whoever might edit the log.** Anyone who has it can write any log. The package can't hide the bytes that you made the key from, so drop your copy.
 - **Store readings and tags exactly.** A time counts to the microsecond, and a tag needs all 64 bits.
-- **To carry on with an unsealed trip after a restart,** record the stored readings again in a new Logger with the same key and name. Stop if a tag differs from the stored one, since the log was then changed. Nothing is sealed yet, so readings that were cut from the end meanwhile go unnoticed, unless the host has kept `logger.count` somewhere safe.
+
+### After a restart
+The stored log can't tell the host whether to carry on with a trip, since someone may have cut it and deleted its seal. Sealing it again would make the cut look clean. So the host needs a safe place, which nobody who might edit the log can change or roll back.
+1. Save `logger.last_tag` there when the trip starts, and after each `record`, before you store the reading.
+2. Erase it before you seal.
+3. After a restart, record the stored readings again in a new Logger with the same key and name. Don't show or store the tags that this gives, since they'd fit an edited log.
+4. Carry on only if that logger's `last_tag` is the saved one.
+
+If it isn't, or you have no safe place, leave the log as it is and start a trip with a new name. The inspector can still check an unsealed log's readings, but it's never clean. restart.tests has a host that follows these steps.
 
 ## The format
 A tag is SipHash-2-4, under the key, of these bytes. Numbers are little-endian, and signed ones are in two's complement.
@@ -81,7 +89,7 @@ proved.stet has the laws that span the logger and the verifier.
 
 ### Where the proofs stop
 - They assume that SipHash's tags are too hard to forge or to make collide without the key, and that Stet's `siphash` keeps its own claim.
-- They take it that the host uses a trip's name once with a key, and hands back what it stored. Storage is the host's job.
+- They take it that one Logger writes a trip from start to finish, that its name is used once with a key, and that the host hands back what it stored. Storage and restarts are the host's job.
 - They say nothing of running out of memory, of timing, or of reading the key out of the process's memory.
 
 ## What the compiler refuses
@@ -93,4 +101,5 @@ Only key.stet can read a key's bytes, and it passes them to SipHash and nowhere 
 - That tags and seals match ones from OpenSSL's SipHash, including for an empty name and a long one.
 - That real tags don't collide in the cases tried: after a reading is altered, under another key, and under trip names that are nearly the same.
 - That random edits, removals, repeats, swaps, cuts and splices from another trip get the same verdict as a comparison with the original log.
+- That a host which follows the steps for a restart carries on with an untouched log, and that no mix of restarts and edits makes a cut or altered log clean.
 - That the message for a refused key doesn't show it, and that the demo's log survives being stored as JSON.

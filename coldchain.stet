@@ -31,7 +31,7 @@ pub unique type Logger {
 }
 
 // Starts a trip's log. Never use a trip's name twice with one key, or one of those logs could be
-// passed off as the other.
+// passed off as the other. The one exception is under "After a restart" in README.md.
 pub fn Logger.new(key: Key, trip: Str) -> Logger {
   claim never panics
   claim terminates

@@ -1,5 +1,5 @@
 // A host that follows README.md's steps for carrying on with a trip after a restart.
-import ./coldchain { Entry, Logger, Reading, Seal, verify }
+import ./coldchain { Entry, Logger, Reading, Seal, Tag, verify }
 import ./samples { sample_key, sample_readings }
 
 const trip = "truck 7"
@@ -7,33 +7,33 @@ const trip = "truck 7"
 // What anyone may edit.
 data Stored { log: List<Entry> = [], seal: Seal? = none }
 
-// It has no logger once the trip has ended, or couldn't be resumed.
-type Host { logger: Logger?, stored: Stored }
+// It has no logger once the trip has ended, or couldn't be resumed. `safe_tag` survives a restart,
+// and only the host can change it.
+type Host { logger: Logger?, safe_tag: Tag?, stored: Stored }
 
 fn Host.new() -> Host {
-  Host { logger: Logger.new(sample_key(), trip), stored: Stored {} }
+  logger = Logger.new(sample_key(), trip)
+  Host { safe_tag: logger.last_tag, logger, stored: Stored {} }
 }
 
 fn Host.record(edit self, reading: Reading) {
   if edit @logger is some(logger) {
-    @stored.log.push(Entry { reading, tag: logger.record(reading) })
+    tag = logger.record(reading)
+    @safe_tag = tag
+    @stored.log.push(Entry { reading, tag })
   }
 }
 
 fn Host.end_trip(edit self) {
   logger = @logger.take() else return
+  @safe_tag = none
   @stored.seal = logger.seal()
 }
 
 fn Host.restart(edit self) {
-  @logger = none
-  if @stored.seal is not none { return }
   var logger = Logger.new(sample_key(), trip)
-  for entry in @stored.log {
-    if logger.record(entry.reading) != entry.tag { return }
-  }
-
-  @logger = logger
+  for entry in @stored.log { _ = logger.record(entry.reading) }
+  @logger = if @safe_tag == logger.last_tag { logger } else { none }
 }
 
 fn Stored.is_clean(self) -> Bool { verify(sample_key(), trip, @log, @seal).is_clean() }

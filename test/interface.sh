@@ -1,7 +1,7 @@
 #!/bin/sh
-# misuse.sh can only try names that it knows. A new method could hand out a key's bytes, or a seal
-# in mid-trip, under any name. So this fails if the two modules that could do so declare anything
-# but what's listed here.
+# misuse.sh can only try names that it knows. A new method or field could hand out a key's bytes, or
+# a seal in mid-trip, under any name. So this fails if the two modules that could do so declare
+# anything but what's listed here.
 #
 # Before you change a list, make sure that the new signature gives away nothing of a key, and can't
 # seal, copy or wind back a logger that's still in use.
@@ -9,18 +9,19 @@ set -eu
 
 status=0
 
-# Compares the compiler's list of a module's declarations with the one on standard input. It
-# includes the module's parts, and the types that it exports from other modules.
+# declares FILE [FLAG] compares the compiler's list of a module's declarations with the one on
+# standard input. It includes the module's parts, and the types that it exports from other modules.
+# --quiet shows private fields, but only the first line of a type that has several.
 declares() {
   expected=$(cat)
-  actual=$(stet doc "./$1" --quiet)
+  actual=$(stet doc "./$1" ${2:-} | sed -e '/^`stet doc/d' -e '/^ *\/\//d' -e 's/  \/\/.*//')
   if [ "$actual" != "$expected" ]; then
     printf 'FAILED: %s should declare\n%s\n\nbut declares\n%s\n\n' "$1" "$expected" "$actual"
     status=1
   fi
 }
 
-declares key.stet <<'END'
+declares key.stet --quiet <<'END'
 key.stet
 const key_size = 16
 sealed Hidden
@@ -41,19 +42,25 @@ pub type Reading = tags.Reading
 pub type Tag = tags.Tag
 pub data Entry { reading: Reading, tag: Tag }
 pub data Seal { count: Size, last_tag: Tag, tag: Tag }
-pub unique type Logger {
+pub unique type Logger { pub readonly count: Size, pub readonly last_tag: Tag, … }
 pub fn Logger.new(key: Key, trip: Str) -> Logger
 pub fn Logger.record(edit self, reading: Reading) -> Tag
 pub fn Logger.seal(take self) -> Seal
-pub type Verdict { size: Size, pub readonly first_bad: Size?, pub readonly ending: Ending }
+pub type Verdict { pub readonly first_bad: Size?, pub readonly ending: Ending, … }
 pub type Ending =
+  | complete
+  | truncated(Size)
+  | overlong(Size)
+  | wrong_last_tag
+  | bad_seal
+  | no_seal
 pub fn Verdict.is_clean(self) -> Bool
 pub type Status = good | bad | unverified
 pub fn Verdict.status(self, position: Size) -> Status
 pub fn verify(key: Key, trip: Str, log: [Entry], seal: Seal?) -> Verdict
 
 key.stet
-pub type Key { bytes: Hidden<[u8; key_size]> }
+pub type Key { … }
 pub data WrongKeySize { size: Size }
 WrongKeySize is Shown
 pub fn Key.new(bytes: [u8]) -> Key fails WrongKeySize
@@ -61,6 +68,10 @@ pub fn Key.new(bytes: [u8]) -> Key fails WrongKeySize
 tags.stet
 pub type Tag = u64
 pub data Reading {
+  time: Moment,
+  sensor: u64,
+  millidegrees: i32,
+}
 END
 
 exit $status

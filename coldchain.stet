@@ -46,8 +46,9 @@ pub fn Logger.record(edit self, reading: Reading) -> Tag {
   claim @last_tag == result and @count == old @count + 1
   claim never allocates
 
-  // No reading is refused, however implausible it is.
+  // No reading is refused, however implausible it is, until the count is full.
   claim never panics except [count_is_full]
+  claim before count_is_full() { old @count == 1 << 56 }
   claim terminates
 
   @last_tag = reading_tag(@key, @count, @last_tag, reading)

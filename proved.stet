@@ -21,6 +21,9 @@ pub fn write(key: Key, trip: Str, readings: [Reading]) -> Written {
   claim fits_up_to(key, start, result.log, readings.size)
   claim is_seal_of(key, start, result.log, result.seal)
 
+  // The laws below are about trips that get written, so they'd hold of a logger that refused some.
+  claim never panics
+
   var logger = Logger.new(key, trip), log = List<Entry>()
   for done, reading in readings {
     invariant log.size == done and logger.count == done and logger.is_for(key, start)

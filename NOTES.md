@@ -1,7 +1,7 @@
 # Notes
 
 ## Open questions about the spec
-- **May one key serve several trips?** The spec doesn't say. If it did, and only the key went into the tags, a good trip's log and seal could stand in for a bad trip's. So the logger and the inspector both give a trip name, such as a consignment number, and the chain starts from it. A name must be used only once with a key.
+- **May one key serve several trips?** The spec doesn't say. If it did, and only the key went into the tags, a good trip's log and seal could stand in for a bad trip's. So the logger and the inspector both give a trip name, such as a consignment number, and the chain starts from it. A name must be used only once with a key, and the package can't check that. If it's reused, as "truck 7" might be each day, one day's log and seal pass as clean for another's. Should the name have to include a date or a trip number?
 - **What if the seal is edited or lost?** The spec's seal holds a count and the last tag, and anyone who cuts a log can read both off what's left. So the seal has a keyed tag of its own. A seal that's absent or doesn't fit is reported as such, and not as a truncation, since there's then no count to trust.
 - **Must a trip survive a restart of the logger's host?** The spec doesn't say, and the package has no call for it. README.md's steps need a place that the log's editors can't change, since the log alone can't show that it was cut or once had a seal. With no such place, or if the power fails between saving a tag and storing its reading, the trip stays unsealed and is never clean.
 - **Are 64-bit tags enough?** They're what SipHash gives. A guess at one succeeds once in 2^64 tries, and can't be tried without the key. But whoever has the key can write any log, and that includes the inspector.
@@ -24,4 +24,4 @@
 - A key that isn't 16 bytes long is refused, and the failure gives only its size.
 - The wrong key or trip name looks like tampering: the first reading is bad, and so is the seal.
 - A reading that's removed from the middle gives both a bad position and a truncated ending.
-- A reading's status depends only on the tags up to it, and not on the seal. So a log with a bad or missing seal isn't clean, but its readings can be good.
+- A reading's status depends only on the tags up to it, and not on the seal. So a log whose seal is bad, missing or for another last tag isn't clean, but its readings can all be good.

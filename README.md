@@ -40,9 +40,9 @@ demo/main.stet also stores a log as JSON, and reports each kind of ending. `stet
 | `ending` | `:complete`, `:truncated(missing)`, `:overlong(extra)`, `:wrong_last_tag`, `:bad_seal` or `:no_seal` |
 
 ## What the host has to do
-- **Use each trip name only once with a key,** and give the inspector the name from the paperwork, not from the log. That's what stops one trip's log from standing in for another's.
+- **Use each trip name only once with a key,** and give the inspector the name from the paperwork, not from the log. That's what stops one trip's log from standing in for another's, and nothing checks it for you. A truck's or a fridge's name alone won't do.
 - **Keep the key from whoever might edit the log.** Anyone who has it can write any log. The package can't hide the bytes that you made the key from, so drop your copy.
-- **Store readings and tags exactly.** A time counts to the microsecond, and a tag needs all 64 bits.
+- **Store readings and tags exactly.** A time counts to the microsecond, and a tag needs all 64 bits. Many JSON readers, such as JavaScript's, round numbers that large, so give those a tag as text.
 
 ### After a restart
 The stored log can't tell the host whether to carry on with a trip, since someone may have cut it and deleted its seal. Sealing it again would make the cut look clean. So the host needs a safe place, which nobody who might edit the log can change or roll back.

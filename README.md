@@ -95,7 +95,7 @@ proved.stet has the laws that span the logger and the verifier.
 ## What the compiler refuses
 A program doesn't compile if it prints, logs, encodes or compares a Key, prints, logs, encodes or copies a Logger, uses a Logger after sealing it, or sets a field of a Logger or a Verdict. `trace` hides a key's bytes. test/misuse.sh tries each of those. Making a key, logging and verifying can't print or save anything themselves.
 
-Only key.stet can read a key's bytes, and it passes them to SipHash and nowhere else. No proof rules out a new function that gives them away, or that seals a logger in mid-trip. So test/interface.sh fails when key.stet or the package's interface gains a declaration, a public field or a case, until someone has looked at it and added it there.
+Only key.stet can read a key's bytes, and it passes them to SipHash and nowhere else. No proof rules out a new function that gives them away, or that seals a logger in mid-trip. So test/interface.sh fails when key.stet or the package's interface gains a declaration, a case or a field, even a private one, until someone has looked at it and added it there. test/interface_catches.sh tries that with private fields.
 
 ## What's only tested
 - That tags and seals match ones from OpenSSL's SipHash, including for an empty name and a long one.

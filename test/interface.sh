@@ -3,22 +3,32 @@
 # a seal in mid-trip, under any name. So this fails if the two modules that could do so declare
 # anything but what's listed here.
 #
-# Before you change a list, make sure that the new signature gives away nothing of a key, and can't
-# seal, copy or wind back a logger that's still in use.
+# Before you change a list, make sure that the new signature or field gives away nothing of a key,
+# holds no tag for an edited log, and can't seal, copy or wind back a logger that's still in use.
 set -eu
 
 status=0
 
-# declares FILE [FLAG] compares the compiler's list of a module's declarations with the one on
-# standard input. It includes the module's parts, and the types that it exports from other modules.
-# --quiet shows private fields, but only the first line of a type that has several.
-declares() {
+# compare FILE ACTUAL expects what was found in a file to be the list on standard input.
+compare() {
   expected=$(cat)
-  actual=$(stet doc "./$1" ${2:-} | sed -e '/^`stet doc/d' -e '/^ *\/\//d' -e 's/  \/\/.*//')
-  if [ "$actual" != "$expected" ]; then
-    printf 'FAILED: %s should declare\n%s\n\nbut declares\n%s\n\n' "$1" "$expected" "$actual"
+  if [ "$2" != "$expected" ]; then
+    printf 'FAILED: %s should declare\n%s\n\nbut declares\n%s\n\n' "$1" "$expected" "$2"
     status=1
   fi
+}
+
+without_comments() { sed -e '/^`stet doc/d' -e '/^ *\/\//d' -e 's/  \/\/.*//'; }
+
+# declares FILE [FLAG] checks the compiler's list of a module's declarations. It includes the
+# module's parts, and the types that it exports from other modules.
+# --quiet shows private fields, but only the first line of a type that has several.
+declares() { compare "$1" "$(stet doc "./$1" ${2:-} | without_comments)"; }
+
+# defines_types FILE checks each `type` in a file in full, with its private fields.
+defines_types() {
+  compare "$1" "$(stet doc "./$1" --code | sed 's/^ *[0-9]* | //' | without_comments |
+    awk '/^[^ }]/ { inside = /^([a-z]+ )*type / } inside && NF')"
 }
 
 declares key.stet --quiet <<'END'
@@ -72,6 +82,28 @@ pub data Reading {
   sensor: u64,
   millidegrees: i32,
 }
+END
+
+defines_types coldchain.stet <<'END'
+pub type Key = keys.Key
+pub type WrongKeySize = keys.WrongKeySize
+pub type Reading = tags.Reading
+pub type Tag = tags.Tag
+pub unique type Logger {
+  key: Key,
+  start: Tag,
+  pub readonly count: Size,
+  pub readonly last_tag: Tag,
+}
+pub type Verdict { size: Size, pub readonly first_bad: Size?, pub readonly ending: Ending }
+pub type Ending =
+  | complete
+  | truncated(Size)
+  | overlong(Size)
+  | wrong_last_tag
+  | bad_seal
+  | no_seal
+pub type Status = good | bad | unverified
 END
 
 exit $status

@@ -2,41 +2,100 @@
 import ./coldchain { Entry, Logger, Reading, Seal, Tag, verify }
 import ./samples { sample_key, sample_readings }
 
-const trip = "truck 7"
+const trip = "load 4411"
 
 // What anyone may edit.
 data Stored { log: List<Entry> = [], seal: Seal? = none }
 
-// It has no logger once the trip has ended, or couldn't be resumed. `safe_tag` survives a restart,
-// and only the host can change it.
-type Host { logger: Logger?, safe_tag: Tag?, stored: Stored }
+// It has no logger once the trip has ended, or couldn't be resumed, or while the power is off.
+type Host {
+  logger: Logger?,
+  // This survives a restart, and only the host can change it.
+  safe_tag: Tag?,
+  stored: Stored = Stored {},
+  // How many more writes the power lasts for, or none if it doesn't fail.
+  writes_left: Size? = none,
+  // The readings that the safe place has been told of. Only the tests look at this.
+  recorded: List<Reading> = [],
+}
 
+// Starts a trip, up to and including its first write.
 fn Host.new() -> Host {
   logger = Logger.new(sample_key(), trip)
-  Host { safe_tag: logger.last_tag, logger, stored: Stored {} }
+  Host { safe_tag: logger.last_tag, logger }
+}
+
+// Each write asks this first, so the power can fail between any two of them.
+fn Host.has_power_to_write(edit self) -> Bool {
+  left = @writes_left else return true
+  if left == 0 { return false }
+  @writes_left = left - 1
+  true
 }
 
 fn Host.record(edit self, reading: Reading) {
-  if edit @logger is some(logger) {
-    tag = logger.record(reading)
-    @safe_tag = tag
-    @stored.log.push(Entry { reading, tag })
-  }
+  var logger = @logger.take() else return
+  tag = logger.record(reading)
+
+  if not @has_power_to_write() { return }
+  @safe_tag = tag
+  @recorded.push(reading)
+
+  if not @has_power_to_write() { return }
+  @stored.log.push(Entry { reading, tag })
+  @logger = logger
 }
 
 fn Host.end_trip(edit self) {
   logger = @logger.take() else return
+
+  if not @has_power_to_write() { return }
   @safe_tag = none
+
+  if not @has_power_to_write() { return }
   @stored.seal = logger.seal()
 }
 
-fn Host.restart(edit self) {
+// The power comes back, for good or for that many writes.
+fn Host.restart(edit self, writes: Size? = none) {
+  @writes_left = writes
   var logger = Logger.new(sample_key(), trip)
   for entry in @stored.log { _ = logger.record(entry.reading) }
   @logger = if @safe_tag == logger.last_tag { logger } else { none }
 }
 
+// Records the rest of a trip's readings and ends it, or gets as far as it can.
+fn Host.finish(edit self, readings: [Reading]) {
+  for reading in readings[@recorded.size..] { @record(reading) }
+  @end_trip()
+}
+
 fn Stored.is_clean(self) -> Bool { verify(sample_key(), trip, @log, @seal).is_clean() }
+
+fn five_readings() -> List<Reading> {
+  temperatures: List<i32> = [4_100, 4_200, 4_300, 11_800, 4_400]
+  var readings = sample_readings(5)
+  for i, edit reading in readings { reading.millidegrees = temperatures[i] }
+  readings
+}
+
+// What's stored for a trip with no power cut.
+fn unbroken(readings: [Reading]) -> Stored {
+  var logger = Logger.new(sample_key(), trip), log = List<Entry>()
+  for reading in readings { log.push(Entry { reading, tag: logger.record(reading) }) }
+  Stored { log, seal: logger.seal() }
+}
+
+test "a trip of five is clean, whichever of its 13 writes the power fails after" {
+  writes = each(1..=13)
+  var host = Host.new()
+  host.writes_left = writes - 1
+  host.finish(five_readings())
+
+  host.restart()
+  host.finish(five_readings())
+  expect host.stored.is_clean() and host.stored == unbroken(five_readings())
+}
 
 test "a sealed log that's cut, and has its seal deleted, isn't sealed again after a restart" {
   var host = Host.new()

@@ -174,3 +174,21 @@ test "a trip that nobody edits is clean, however often the host restarts" (resta
   host.end_trip()
   expect host.stored.is_clean() and host.stored.log.map(entry => entry.reading) == readings
 }
+
+// How many writes the power lasts for. It's few, so that cuts often fall in a recovery.
+type Writes = Int where 0 <= it <= 4
+
+test "a trip that nobody edits ends as an unbroken one would, wherever the power fails" (
+  readings: List<Reading>,
+  cuts: List<Writes>,
+) {
+  var host = Host.new()
+  for writes in cuts {
+    host.restart(writes)
+    host.finish(readings)
+  }
+
+  host.restart()
+  host.finish(readings)
+  expect host.stored.is_clean() and host.stored == unbroken(readings)
+}

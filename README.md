@@ -45,13 +45,27 @@ demo/main.stet also stores a log as JSON, and reports each kind of ending. `stet
 - **Store readings and tags exactly.** A time counts to the microsecond, and a tag needs all 64 bits. Many JSON readers, such as JavaScript's, round numbers that large, so give those a tag as text.
 
 ### After a restart
-The stored log can't tell the host whether to carry on with a trip, since someone may have cut it and deleted its seal. Sealing it again would make the cut look clean. So the host needs a safe place, which nobody who might edit the log can change or roll back.
-1. Save `logger.last_tag` there when the trip starts, and after each `record`, before you store the reading.
-2. Erase it before you seal.
-3. After a restart, record the stored readings again in a new Logger with the same key and name. Don't show or store the tags that this gives, since they'd fit an edited log.
-4. Carry on only if that logger's `last_tag` is the saved one.
+The stored log can't tell the host whether to carry on with a trip, since someone may have cut it and deleted its seal. Sealing it again would make the cut look clean. So the host keeps a `Checkpoint` in a safe place, which the log's editors may read but can't change or roll back. Each one replaces the one before.
 
-If it isn't, or you have no safe place, leave the log as it is and start a trip with a new name. The inspector can still check an unsealed log's readings, but it's never clean. restart.tests has a host that follows these steps.
+| To | Call | Then write, in this order |
+|-|-|-|
+| Start a trip | `(logger, checkpoint) = Logger.new_with_checkpoint(key, trip)` | The checkpoint |
+| Record a reading | `(entry, checkpoint) = logger.record_with_checkpoint(reading)` | The checkpoint, then the entry |
+| End the trip | `(seal, checkpoint) = logger.seal_with_checkpoint()` | The checkpoint, then the seal |
+
+Each write has to happen whole or not at all, and be finished before the next begins. Don't show a tag or a seal anywhere until its checkpoint is kept. From then on the reading counts as recorded, or the trip as ended.
+
+After a restart, call `coldchain.resume(key, trip, log, checkpoint)` once, with the stored log and the checkpoint from the safe place.
+
+| Answer | When | What to do |
+|-|-|-|
+| `:carry_on(logger, missing)` | The trip is open, and the log is exactly what was recorded, or lacks only the last entry | If `missing` holds that entry, store it first. Then go on with the logger, whose `count` says how many readings are recorded |
+| `:already_ended(seal)` | The trip has ended, whatever state its log is in | Store the seal, before another trip's checkpoint replaces this one |
+| `:refused` | Anything else, including a checkpoint for another key or trip | Leave the log as it is, and start a trip with a new name |
+
+The power may fail anywhere in these steps, including during a recovery. The tags and the seal come out as those of an unbroken trip. restart.tests has a host that follows them.
+
+If the safe place is empty, or you have none, start a trip with a new name. The inspector can still check an unsealed log's readings, but it's never clean.
 
 ## The format
 A tag is SipHash-2-4, under the key, of these bytes. Numbers are little-endian, and signed ones are in two's complement.

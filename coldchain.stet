@@ -1,7 +1,8 @@
 // A temperature log that shows whether anyone has edited it.
 //
 // A Logger gives each reading a keyed tag, which also covers the tag before it, and seals the
-// count and the last tag when the trip ends. `verify` replays the log with the same key.
+// count and the last tag when the trip ends. `verify` replays the log with the same key, and
+// `resume` picks a trip up again after its host has restarted.
 
 pub module
 
@@ -31,7 +32,7 @@ pub unique type Logger {
 }
 
 // Starts a trip's log. Never use a trip's name twice with one key, or one of those logs could be
-// passed off as the other. The one exception is under "After a restart" in README.md.
+// passed off as the other. After a restart, call `resume` instead.
 pub fn Logger.new(key: Key, trip: Str) -> Logger {
   claim never panics
   claim terminates
@@ -65,6 +66,79 @@ pub fn Logger.seal(take self) -> Seal {
   claim terminates
 
   Seal { count: @count, last_tag: @last_tag, tag: seal_tag(@key, @start, @count, @last_tag) }
+}
+
+// What a host keeps in its safe place, so that a trip survives a restart. Whoever edits the log may
+// read it, so in mid-trip it mustn't hold a seal's tag.
+pub type Checkpoint =
+  // Nothing has been recorded. This is the trip's tag.
+  | started(Tag)
+  // This many readings have been recorded, and this is the last one's entry.
+  | recorded(Size, Entry)
+  // The trip has ended with this seal.
+  | ended(Seal)
+
+// Starts a trip that can be resumed. Keep the checkpoint before recording anything.
+pub fn Logger.new_with_checkpoint(key: Key, trip: Str) -> (Logger, Checkpoint) {
+  logger = Logger.new(key, trip)
+  checkpoint = Checkpoint.started(logger.start)
+  (logger, checkpoint)
+}
+
+// Adds a reading to the chain. Keep the checkpoint, and only then store the entry.
+pub fn Logger.record_with_checkpoint(edit self, reading: Reading) -> (Entry, Checkpoint) {
+  entry = Entry { reading, tag: @record(reading) }
+  (entry, :recorded(@count, entry))
+}
+
+// Ends the trip. Keep the checkpoint, and only then store or show the seal. Otherwise a restart
+// could reopen the trip, and its log could later be cut back to this seal.
+pub fn Logger.seal_with_checkpoint(take self) -> (Seal, Checkpoint) {
+  seal = @seal()
+  (seal, :ended(seal))
+}
+
+// What a host may do after a restart.
+pub unique type Resumption =
+  // The trip is open. If there's an entry, the log lacks it, so store it before anything else.
+  | carry_on(Logger, Entry?)
+  // The trip has ended with this seal, which may not have been stored yet.
+  | already_ended(Seal)
+  // The log isn't what was recorded, or the checkpoint is for another key or trip.
+  | refused
+
+// Picks a trip up after a restart. `kept` has to be the latest checkpoint, from a place that the
+// log's editors can't change, since the log could be cut back to any earlier one.
+pub fn resume(key: Key, trip: Str, log: [Entry], kept: Checkpoint) -> Resumption {
+  var logger = Logger.new(key, trip)
+  start = logger.start
+  match kept {
+    :started(tag) => if tag == start and log.is_empty() {
+      :carry_on(logger, none)
+    } else {
+      :refused
+    }
+    :recorded(count, last) => {
+      if not leads_to(key, start, log, count, last) { return :refused }
+      logger.count = count
+      logger.last_tag = last.tag
+      :carry_on(logger, if log.size < count { last } else { none })
+    }
+    :ended(seal) => {
+      if seal.tag != seal_tag(key, start, seal.count, seal.last_tag) { return :refused }
+      :already_ended(seal)
+    }
+  }
+}
+
+// Whether a log is a chain of `count` entries that ends with `last`, or lacks only that one.
+fn leads_to(key: Key, start: Tag, log: [Entry], count: Size, last: Entry) -> Bool {
+  if log.size != count - 1 and not (log.size == count and log.last() == last) { return false }
+
+  position = count - 1
+  earlier = log[..position]
+  find_bad_tag(key, start, earlier) is none
+    and last.tag == reading_tag(key, position, earlier.last()?.tag else start, last.reading)
 }
 
 // What `verify` found. `first_bad` is the position, from 0, of the first tag that doesn't fit.

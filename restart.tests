@@ -1,5 +1,5 @@
 // A host that follows README.md's steps for carrying on with a trip after a restart.
-import ./coldchain { Entry, Logger, Reading, Seal, Tag, verify }
+import ./coldchain { Checkpoint, Entry, Logger, Reading, Seal, resume, verify }
 import ./samples { sample_key, sample_readings }
 
 const trip = "load 4411"
@@ -11,7 +11,7 @@ data Stored { log: List<Entry> = [], seal: Seal? = none }
 type Host {
   logger: Logger?,
   // This survives a restart, and only the host can change it.
-  safe_tag: Tag?,
+  kept: Checkpoint,
   stored: Stored = Stored {},
   // How many more writes the power lasts for, or none if it doesn't fail.
   writes_left: Size? = none,
@@ -21,8 +21,8 @@ type Host {
 
 // Starts a trip, up to and including its first write.
 fn Host.new() -> Host {
-  logger = Logger.new(sample_key(), trip)
-  Host { safe_tag: logger.last_tag, logger }
+  (logger, kept) = Logger.new_with_checkpoint(sample_key(), trip)
+  Host { logger, kept }
 }
 
 // Each write asks this first, so the power can fail between any two of them.
@@ -35,33 +35,44 @@ fn Host.has_power_to_write(edit self) -> Bool {
 
 fn Host.record(edit self, reading: Reading) {
   var logger = @logger.take() else return
-  tag = logger.record(reading)
+  (entry, checkpoint) = logger.record_with_checkpoint(reading)
 
   if not @has_power_to_write() { return }
-  @safe_tag = tag
+  @kept = checkpoint
   @recorded.push(reading)
 
   if not @has_power_to_write() { return }
-  @stored.log.push(Entry { reading, tag })
+  @stored.log.push(entry)
   @logger = logger
 }
 
 fn Host.end_trip(edit self) {
   logger = @logger.take() else return
+  (seal, checkpoint) = logger.seal_with_checkpoint()
 
   if not @has_power_to_write() { return }
-  @safe_tag = none
+  @kept = checkpoint
 
   if not @has_power_to_write() { return }
-  @stored.seal = logger.seal()
+  @stored.seal = seal
 }
 
 // The power comes back, for good or for that many writes.
 fn Host.restart(edit self, writes: Size? = none) {
   @writes_left = writes
-  var logger = Logger.new(sample_key(), trip)
-  for entry in @stored.log { _ = logger.record(entry.reading) }
-  @logger = if @safe_tag == logger.last_tag { logger } else { none }
+  @logger = none
+  match take resume(sample_key(), trip, @stored.log, @kept) {
+    :carry_on(logger, missing) => {
+      if missing is some(entry) {
+        if not @has_power_to_write() { return }
+        @stored.log.push(entry)
+      }
+
+      @logger = logger
+    }
+    :already_ended(seal) => if @has_power_to_write() { @stored.seal = seal }
+    :refused => {}
+  }
 }
 
 // Records the rest of a trip's readings and ends it, or gets as far as it can.

@@ -18,7 +18,8 @@ compare() {
   fi
 }
 
-without_comments() { sed -e '/^`stet doc/d' -e '/^ *\/\//d' -e 's/  \/\/.*//'; }
+# This also drops the hint and the index that `stet doc` adds to a long list.
+without_comments() { sed -e '/^`stet doc/d' -e '/^[a-z]* has: /d' -e '/^ *\/\//d' -e 's/  \/\/.*//'; }
 
 # declares FILE [FLAG] checks the compiler's list of a module's declarations. It includes the
 # module's parts, and the types that it exports from other modules.
@@ -56,6 +57,18 @@ pub unique type Logger { pub readonly count: Size, pub readonly last_tag: Tag, â
 pub fn Logger.new(key: Key, trip: Str) -> Logger
 pub fn Logger.record(edit self, reading: Reading) -> Tag
 pub fn Logger.seal(take self) -> Seal
+pub type Checkpoint =
+  | started(Tag)
+  | recorded(Size, Entry)
+  | ended(Seal)
+pub fn Logger.new_with_checkpoint(key: Key, trip: Str) -> (Logger, Checkpoint)
+pub fn Logger.record_with_checkpoint(edit self, reading: Reading) -> (Entry, Checkpoint)
+pub fn Logger.seal_with_checkpoint(take self) -> (Seal, Checkpoint)
+pub unique type Resumption =
+  | carry_on(Logger, Entry?)
+  | already_ended(Seal)
+  | refused
+pub fn resume(key: Key, trip: Str, log: [Entry], kept: Checkpoint) -> Resumption
 pub type Verdict { pub readonly first_bad: Size?, pub readonly ending: Ending, â€¦ }
 pub type Ending =
   | complete
@@ -95,6 +108,14 @@ pub unique type Logger {
   pub readonly count: Size,
   pub readonly last_tag: Tag,
 }
+pub type Checkpoint =
+  | started(Tag)
+  | recorded(Size, Entry)
+  | ended(Seal)
+pub unique type Resumption =
+  | carry_on(Logger, Entry?)
+  | already_ended(Seal)
+  | refused
 pub type Verdict { size: Size, pub readonly first_bad: Size?, pub readonly ending: Ending }
 pub type Ending =
   | complete

@@ -108,6 +108,105 @@ test "a trip of five is clean, whichever of its 13 writes the power fails after"
   expect host.stored.is_clean() and host.stored == unbroken(five_readings())
 }
 
+// A Resumption can't be compared, since it may hold a logger.
+type Answer = carry_on(Entry?) | already_ended(Seal) | refused
+
+// What a restart would be told now.
+fn Host.answer(self, first_key_byte: u8 = 0, name: Str = trip) -> Answer {
+  match take resume(sample_key(first_key_byte), name, @stored.log, @kept) {
+    :carry_on(_, missing) => :carry_on(missing)
+    :already_ended(seal) => :already_ended(seal)
+    :refused => :refused
+  }
+}
+
+// A host that has recorded and stored the first `count` of the five readings.
+fn host_after(count: Size) -> Host {
+  var host = Host.new()
+  for reading in five_readings()[..count] { host.record(reading) }
+  host
+}
+
+test "an entry that was recorded but not stored is given back until it's stored" {
+  whole = unbroken(five_readings())
+  var host = host_after(3)
+  host.writes_left = 1
+  host.record(five_readings()[3])
+  expect host.stored.log.size == 3 and host.answer() == :carry_on(whole.log[3])
+
+  if each(false, true) {
+    // The power fails again before the entry is stored, and once more just after.
+    host.restart(writes: 0)
+    expect host.stored.log.size == 3 and host.answer() == :carry_on(whole.log[3])
+    host.restart(writes: 1)
+    expect host.stored.log.size == 4 and host.answer() == :carry_on(none)
+  }
+
+  host.restart()
+  host.finish(five_readings())
+  expect host.stored.is_clean() and host.stored == whole
+}
+
+test "a trip that has only started carries on, and can be sealed with no readings" {
+  var host = Host.new()
+  expect host.answer() == :carry_on(none)
+  host.restart()
+  host.end_trip()
+  expect host.stored.is_clean() and host.stored == unbroken([])
+}
+
+test "a trip that ended before its seal was stored gets that seal" {
+  whole = unbroken(five_readings())
+  var host = host_after(5)
+  host.writes_left = 1
+  host.end_trip()
+  expect host.stored.seal is none
+  expect host.answer() is :already_ended(seal) and seal == whole.seal
+  host.restart()
+  expect host.stored.is_clean() and host.stored == whole
+}
+
+test "an open trip is refused unless its log lacks at most the last entry" {
+  log = host_after(5).stored.log
+  var cooled = copy log, retagged = copy log, last_changed = copy log
+  cooled[3].reading.millidegrees = 4_300
+  retagged[1].tag ^= 1
+  last_changed[4].reading.millidegrees = 4_300
+
+  var host = host_after(5)
+  for edited in [log[..3], cooled, retagged, log + [log[4]], cooled[..4], last_changed] {
+    host.stored.log = edited
+    expect host.answer() == :refused
+  }
+
+  host.stored.log = log[..4]
+  expect host.answer() == :carry_on(log[4]) and log[4].reading.millidegrees == 4_400
+}
+
+// With one reading that isn't stored, or none, the log has no tag to give the mistake away.
+test "what was kept for another key or trip is refused, at every point in a trip" {
+  var host = Host.new()
+  host.writes_left = each(0..13)
+  host.finish(five_readings())
+  expect host.answer() != :refused
+  expect host.answer(name: "load 4412") == :refused and host.answer(first_key_byte: 1) == :refused
+}
+
+test "a checkpoint that no logger made is refused" {
+  var host = host_after(each(0..=5))
+  last = unbroken(five_readings()).log[4]
+  host.kept = each(
+    Checkpoint.started(last.tag),
+    :recorded(0, last),
+    :recorded(1 << 56, last),
+    :recorded(5, Entry { ..last, tag: last.tag ^ 1 }),
+    :recorded(5, Entry { ..last, reading: five_readings()[0] }),
+    :ended(Seal { count: 5, last_tag: last.tag, tag: last.tag }),
+  )
+
+  expect host.answer() == :refused
+}
+
 test "a sealed log that's cut, and has its seal deleted, isn't sealed again after a restart" {
   var host = Host.new()
   for reading in sample_readings(5) { host.record(reading) }

@@ -207,6 +207,27 @@ test "a checkpoint that no logger made is refused" {
   expect host.answer() == :refused
 }
 
+test "once a seal has been stored, the trip has ended, wherever the power failed" {
+  var host = host_after(5)
+  host.writes_left = each(0..=2)
+  host.end_trip()
+
+  if host.stored.seal is some(seal) {
+    expect host.answer() == :already_ended(seal)
+    host.stored.seal = none
+    expect host.answer() == :already_ended(seal)
+
+    host.stored.log.truncate(3)
+    expect host.answer() == :already_ended(seal)
+    host.restart()
+    expect verify(sample_key(), trip, host.stored.log, host.stored.seal).ending == :truncated(2)
+  } else {
+    host.restart()
+    host.end_trip()
+    expect host.stored == unbroken(five_readings())
+  }
+}
+
 test "a sealed log that's cut, and has its seal deleted, isn't sealed again after a restart" {
   var host = Host.new()
   for reading in sample_readings(5) { host.record(reading) }
@@ -231,44 +252,98 @@ test "a log that's cut in mid-trip isn't clean after a restart" {
   expect not host.stored.is_clean()
 }
 
-// A step's number picks one of the earlier states of the storage, or a position in the log.
+// How many writes the power lasts for. It's few, so that cuts often fall in a recovery.
+type Writes = Int where 0 <= it <= 4
+
+// A u8 picks one of the earlier states of the storage, or a position in the log.
 type Step =
   | record(i32)
   | restart
+  | restart_briefly(Writes)
   | end_trip
   | cut(u8)
   | set_temperature(u8, i32)
+  | flip_tag_bit(u8)
+  | repeat(u8)
   | delete_seal
   | restore(u8)
 
-test "whatever is done between restarts, a log is only clean if it's all that was recorded" (
-  steps: List<Step>,
-) {
-  var host = Host.new(), recorded = List<Reading>(), states: List<Stored> = [Stored {}]
+// Takes the steps, and then ends the trip if it can.
+fn expect_no_harm_from(steps: [Step]) {
+  var host = Host.new(), states: List<Stored> = [Stored {}], first_seal: Seal? = none
   for step in steps + [Step.restart, Step.end_trip] {
     size = host.stored.log.size
     match step {
-      :record(millidegrees) => if host.logger is not none {
-        reading = Reading { time: Moment.epoch(), sensor: 1, millidegrees }
-        host.record(reading)
-        recorded.push(reading)
-      }
+      :record(millidegrees) =>
+        host.record(Reading { time: Moment.epoch(), sensor: 1, millidegrees })
       :restart => host.restart()
+      :restart_briefly(writes) => host.restart(writes)
       :end_trip => host.end_trip()
       :cut(pick) => host.stored.log.truncate(Int(pick) % (size + 1))
       :set_temperature(pick, millidegrees) => if size > 0 {
         host.stored.log[Int(pick) % size].reading.millidegrees = millidegrees
       }
+      :flip_tag_bit(pick) => if size > 0 { host.stored.log[Int(pick) % size].tag ^= 1 }
+      :repeat(pick) => if size > 0 { host.stored.log.push(host.stored.log[Int(pick) % size]) }
       :delete_seal => host.stored.seal = none
       :restore(pick) => host.stored = states[Int(pick) % states.size]
     }
 
     states.push(host.stored)
+    first_seal = first_seal else host.stored.seal
+    expect host.answer() == answer_by_comparison(host)
+
+    // Once anyone could have seen a seal, it's the trip's only one, and the trip is never reopened.
+    if first_seal is some(seal) { expect host.answer() == :already_ended(seal) }
   }
 
   // Whoever edits the storage may show the inspector any state that it has been in.
   for state in states {
-    if state.is_clean() { expect state.log.map(entry => entry.reading) == recorded }
+    if state.is_clean() {
+      expect state.log.map(entry => entry.reading) == host.recorded
+    }
+  }
+}
+
+// The model checks no tags. It compares the log with that of an unbroken trip.
+fn answer_by_comparison(host: Host) -> Answer {
+  whole = unbroken(host.recorded)
+  if host.kept is :ended(_) and whole.seal is some(seal) { return :already_ended(seal) }
+  if host.stored.log == whole.log { return :carry_on(none) }
+  if whole.log.last() is some(last) and host.stored.log + [last] == whole.log {
+    return :carry_on(last)
+  }
+
+  :refused
+}
+
+test "no mix of power cuts, restarts and edits makes a wrong log clean, or reopens a trip" (
+  steps: List<Step>,
+) {
+  expect_no_harm_from(steps)
+}
+
+// This puts a power cut between every two writes, without relying on the draw.
+test "nor does any short mix of them" {
+  choices: List<Step> = [
+    :record(4_100),
+    :restart,
+    :restart_briefly(0),
+    :restart_briefly(1),
+    :end_trip,
+    :cut(1),
+    :set_temperature(1, 0),
+    :delete_seal,
+  ]
+
+  for a in choices {
+    for b in choices {
+      for c in choices {
+        for d in choices {
+          expect_no_harm_from([:record(4_200), :record(11_800), a, b, c, d])
+        }
+      }
+    }
   }
 }
 
@@ -284,9 +359,6 @@ test "a trip that nobody edits is clean, however often the host restarts" (resta
   host.end_trip()
   expect host.stored.is_clean() and host.stored.log.map(entry => entry.reading) == readings
 }
-
-// How many writes the power lasts for. It's few, so that cuts often fall in a recovery.
-type Writes = Int where 0 <= it <= 4
 
 test "a trip that nobody edits ends as an unbroken one would, wherever the power fails" (
   readings: List<Reading>,

@@ -1,4 +1,6 @@
 // A host that follows README.md's steps for carrying on with a trip after a restart.
+import bytes { Bytes }
+import json { Json }
 import ./coldchain { Checkpoint, Entry, Logger, Reading, Seal, resume, verify }
 import ./samples { sample_key, sample_readings }
 
@@ -373,4 +375,51 @@ test "a trip that nobody edits ends as an unbroken one would, wherever the power
   host.restart()
   host.finish(readings)
   expect host.stored.is_clean() and host.stored == unbroken(readings)
+}
+
+// A checkpoint as a host might save it.
+data Saved { checkpoint: Checkpoint }
+
+Saved is Json, Bytes
+
+// This only compiles for a type that has a fixed size, and owns and borrows no memory.
+fn as_plain<T: Plain>(value: T) -> T { value }
+
+test "a checkpoint is plain data, and reads back as it was saved" (checkpoint: Checkpoint) {
+  saved = as_plain(Saved { checkpoint })
+  expect bytes.try_decode<Saved>(bytes.encode(saved)) == saved
+  expect json.try_decode<Saved>(json.encode(saved)) == saved
+  expect bytes.encode(saved).size <= 64
+}
+
+test "the largest checkpoint fits in 64 bytes" {
+  most = u64.max_value()
+  time = Moment.from_seconds(500_000_000_000) + 1us
+  last = Entry { reading: Reading { time, sensor: most, millidegrees: i32.min_value() }, tag: most }
+  expect bytes.encode(Saved { checkpoint: :recorded(1 << 56, last) }).size <= 64
+}
+
+// Every number in a checkpoint's JSON, and every 8 bytes of its binary form, so that this also
+// covers a field that's added later.
+fn numbers_in(checkpoint: Checkpoint) -> List<u64> {
+  not_digits = ascii_set_where(c => not c.is_digit())
+  written = json.encode(Saved { checkpoint }).split_in(not_digits).filter_map(part => part.to_u64())
+  binary = bytes.encode(Saved { checkpoint })
+  written + List.filled_by(binary.size, at => at).filter_map(at => binary.le64(at))
+}
+
+test "nothing that's read from the safe place in mid-trip makes a seal, or is part of the key" {
+  count = each(0..5)
+  var host = host_after(count)
+  numbers = numbers_in(host.kept)
+  last_tag = host.logger?.last_tag else panic("the trip is open")
+  expect numbers.has(last_tag)
+
+  host.finish(five_readings())
+  for tag in numbers {
+    verdict = verify(sample_key(), trip, host.stored.log[..count], Seal { count, last_tag, tag })
+    expect verdict.ending == :bad_seal
+  }
+
+  expect not numbers.has(0x0706_0504_0302_0100) and not numbers.has(0x0f0e_0d0c_0b0a_0908)
 }

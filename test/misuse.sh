@@ -88,6 +88,14 @@ refused private-field 'logger.count = 0'
 refused private-field 'logger.last_tag = 0'
 refused private-field 'logger.start = 0'
 
+# The same goes for a logger that keeps checkpoints, and for one that has been resumed.
+refused use-after-move '_ = logger.seal_with_checkpoint()' '_ = logger.record(reading)'
+kept='(_, kept) = logger.record_with_checkpoint(reading)'
+answer='answer = coldchain.resume(key, "truck 7", log, kept)'
+accepted "$kept" "$answer" 'if take answer is :carry_on(resumed, _) { _ = resumed.seal() }'
+refused unmet-trait "$kept" "$answer" '_ = copy answer'
+refused not-printable "$kept" "$answer" 'Console.print("{answer}")'
+
 # A verdict can be read, but not improved.
 verdict='var verdict = coldchain.verify(key, "truck 7", log, none)'
 accepted "$verdict" 'Console.print("{verdict.first_bad else 0} {verdict.ending}")'

@@ -80,6 +80,9 @@ pub type Checkpoint =
 
 // Starts a trip that can be resumed. Keep the checkpoint before recording anything.
 pub fn Logger.new_with_checkpoint(key: Key, trip: Str) -> (Logger, Checkpoint) {
+  claim never panics
+  claim terminates
+
   logger = Logger.new(key, trip)
   checkpoint = Checkpoint.started(logger.start)
   (logger, checkpoint)
@@ -87,6 +90,10 @@ pub fn Logger.new_with_checkpoint(key: Key, trip: Str) -> (Logger, Checkpoint) {
 
 // Adds a reading to the chain. Keep the checkpoint, and only then store the entry.
 pub fn Logger.record_with_checkpoint(edit self, reading: Reading) -> (Entry, Checkpoint) {
+  claim never allocates
+  claim never panics except [count_is_full]
+  claim terminates
+
   entry = Entry { reading, tag: @record(reading) }
   (entry, :recorded(@count, entry))
 }
@@ -94,6 +101,9 @@ pub fn Logger.record_with_checkpoint(edit self, reading: Reading) -> (Entry, Che
 // Ends the trip. Keep the checkpoint, and only then store or show the seal. Otherwise a restart
 // could reopen the trip, and its log could later be cut back to this seal.
 pub fn Logger.seal_with_checkpoint(take self) -> (Seal, Checkpoint) {
+  claim never panics
+  claim terminates
+
   seal = @seal()
   (seal, :ended(seal))
 }
@@ -110,6 +120,22 @@ pub unique type Resumption =
 // Picks a trip up after a restart. `kept` has to be the latest checkpoint, from a place that the
 // log's editors can't change, since the log could be cut back to any earlier one.
 pub fn resume(key: Key, trip: Str, log: [Entry], kept: Checkpoint) -> Resumption {
+  spec origin = trip_tag(key, trip)
+
+  // Whoever edits a log can't keep the host from getting an answer.
+  claim never panics
+  claim terminates
+
+  // An ended trip gets its seal and is never reopened, whatever the log holds.
+  claim (result is :already_ended(_)) == (kept is :ended(seal) and is_genuine(key, origin, seal))
+  claim if result is :already_ended(seal) { kept == :ended(seal) }
+
+  // A trip carries on exactly when every tag fits, and the checkpoint is at the log's end or one
+  // entry past it.
+  claim (result is :carry_on(_, _))
+    == (fits_up_to(key, origin, log, log.size)
+      and (is_at_end(origin, log, kept) or is_one_past_end(key, origin, log, kept)))
+
   var logger = Logger.new(key, trip)
   start = logger.start
   match kept {
@@ -295,4 +321,21 @@ pub spec fn is_seal_of(key: Key, start: Tag, log: [Entry], seal: Seal) -> Bool {
 
 pub spec fn Logger.is_for(self, key: Key, start: Tag) -> Bool {
   identical(@key, key) and @start == start
+}
+
+// Whether a checkpoint is that of an open trip that has recorded just this log.
+pub spec fn is_at_end(start: Tag, log: [Entry], kept: Checkpoint) -> Bool {
+  match kept {
+    :started(tag) => log.size == 0 and tag == start
+    :recorded(count, last) => log.size == count and count > 0 and log[count - 1] == last
+    :ended(_) => false
+  }
+}
+
+// Whether a checkpoint holds an entry that would fit next in a log.
+pub spec fn is_one_past_end(key: Key, start: Tag, log: [Entry], kept: Checkpoint) -> Bool {
+  kept is :recorded(count, last)
+    and count == log.size + 1
+    and last.tag
+      == keyed_hash(key, reading_message(log.size, tag_before(start, log, log.size), last.reading))
 }

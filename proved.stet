@@ -4,7 +4,10 @@
 // No proof can show that SipHash is hard to forge. So the laws about tampering say that it's either
 // reported, or else the log holds the right hash of a message that the logger never tagged.
 // Likewise, two tags are proved to differ unless two messages that were really hashed collide.
-import ./coldchain { Entry, Key, Logger, Reading, Seal, fits_up_to, is_seal_of, tag_before, verify }
+import ./coldchain {
+  Checkpoint, Entry, Key, Logger, Reading, Seal, fits_up_to, is_at_end, is_seal_of, resume,
+  tag_before, verify,
+}
 import ./key as keys { keyed_hash }
 import ./tags {
   Tag, reading_message, seal_message, trip_message, trip_message_omits_nothing, trip_tag,
@@ -219,6 +222,79 @@ pub proof fn changed_seal_is_reported(
         and not was_hashed(other_trip, trip_tag(key, other_trip), other, message))
       or names_collide(key, trip, other_trip)
   }
+}
+
+// `open` is what the safe place held just before the trip ended, and `ended` just after.
+pub data Kept { log: List<Entry>, seal: Seal, open: Checkpoint, ended: Checkpoint }
+
+// Does what a host with a safe place does on one trip. The laws below hold for any readings, so
+// `open` stands for the checkpoint at any point in a trip.
+pub fn keep(key: Key, trip: Str, readings: [Reading]) -> Kept {
+  spec start = trip_tag(key, trip)
+
+  claim result.log.size == readings.size
+  claim every i in 0..readings.size { result.log[i].reading == readings[i] }
+  claim fits_up_to(key, start, result.log, readings.size)
+  claim is_seal_of(key, start, result.log, result.seal)
+  claim is_at_end(start, result.log, result.open) and result.ended == :ended(result.seal)
+  claim never panics
+
+  var (logger, open) = Logger.new_with_checkpoint(key, trip)
+  var log = List<Entry>()
+  for done, reading in readings {
+    invariant log.size == done and logger.count == done and logger.is_for(key, start)
+    invariant logger.last_tag == tag_before(start, log, done) and fits_up_to(key, start, log, done)
+    invariant is_at_end(start, log, open)
+
+    (entry, checkpoint) = logger.record_with_checkpoint(reading)
+    open = checkpoint
+    log.push(entry)
+  }
+
+  (seal, ended) = logger.seal_with_checkpoint()
+  Kept { log, seal, open, ended }
+}
+
+pub proof fn checkpoints_change_no_tag_or_seal(key: Key, trip: Str, readings: [Reading]) {
+  claim if keep(key, trip, readings) returns kept and write(key, trip, readings) returns plain {
+    kept.log == plain.log and kept.seal == plain.seal
+  }
+
+  if keep(key, trip, readings) returns kept and write(key, trip, readings) returns plain {
+    chains_stay_together(key, trip_tag(key, trip), kept.log, plain.log, readings.size)
+  }
+}
+
+// The power fails before or after the last entry is stored. The host gets that entry if it needs
+// it, and a logger that's in every way the one that it lost.
+pub proof fn open_trip_carries_on(key: Key, trip: Str, readings: [Reading], stored: Size) {
+  require readings.size - 1 <= stored <= readings.size
+
+  claim if keep(key, trip, readings) returns kept {
+    resume(key, trip, kept.log[..stored], kept.open) is :carry_on(logger, missing)
+      and missing == kept.log.get(stored)
+      and logger.is_for(key, trip_tag(key, trip))
+      and logger.count == readings.size
+      and logger.last_tag == kept.seal.last_tag
+  }
+}
+
+pub proof fn ended_trip_gets_its_seal(key: Key, trip: Str, readings: [Reading], found: [Entry]) {
+  claim if keep(key, trip, readings) returns kept {
+    resume(key, trip, found, kept.ended) is :already_ended(seal) and seal == kept.seal
+  }
+}
+
+// Two chains with the same start and the same readings have the same tags.
+proof fn chains_stay_together(key: Key, start: Tag, log: [Entry], other: [Entry], end: Size) {
+  require end <= log.size, end <= other.size
+  require fits_up_to(key, start, log, end), fits_up_to(key, start, other, end)
+  require every i in 0..end { log[i].reading == other[i].reading }
+  decreases end
+
+  claim every i in 0..end { log[i] == other[i] }
+
+  if end > 0 { chains_stay_together(key, start, log, other, end - 1) }
 }
 
 // Two chains that differ in a reading, or in the tag before it, differ in every tag from there on.

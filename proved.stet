@@ -285,6 +285,102 @@ pub proof fn ended_trip_gets_its_seal(key: Key, trip: Str, readings: [Reading], 
   }
 }
 
+// `found` is any log at all. Even a forged tag is no help, since the last one is in the safe place.
+pub proof fn edited_log_is_refused(key: Key, trip: Str, readings: [Reading], found: [Entry]) {
+  spec start = trip_tag(key, trip)
+
+  claim if keep(key, trip, readings) returns kept {
+    resume(key, trip, found, kept.open) is :refused
+      or (found.size >= readings.size - 1 and found == kept.log.first_items(found.size))
+      or restored_collides(key, start, kept.log, start, found)
+  }
+
+  if keep(key, trip, readings) returns kept
+      and resume(key, trip, found, kept.open) is :carry_on(_, _) {
+    chains_met_all_along(key, start, kept.log, start, found, found.size)
+  }
+}
+
+// Whatever log comes with them, another trip's checkpoints are refused.
+pub proof fn other_trips_checkpoint_is_refused(
+  key: Key,
+  trip: Str,
+  other_trip: Str,
+  other_readings: [Reading],
+  found: [Entry],
+) {
+  require trip != other_trip
+
+  spec start = trip_tag(key, trip)
+  spec other_start = trip_tag(key, other_trip)
+
+  claim if keep(key, other_trip, other_readings) returns other {
+    resume(key, trip, found, other.open) is :refused
+      or names_collide(key, trip, other_trip)
+      or restored_collides(key, other_start, other.log, start, found)
+  }
+
+  claim if keep(key, other_trip, other_readings) returns other {
+    resume(key, trip, found, other.ended) is :refused
+      or names_collide(key, trip, other_trip)
+      or collide(key, message_of_seal(start, other.seal), message_of_seal(other_start, other.seal))
+  }
+
+  if trip_message(trip) == trip_message(other_trip) { trip_message_omits_nothing(trip, other_trip) }
+
+  if keep(key, other_trip, other_readings) returns other
+      and resume(key, trip, found, other.open) is :carry_on(_, _) {
+    chains_met_all_along(key, other_start, other.log, start, found, found.size)
+  }
+}
+
+// An open trip's checkpoint holds one tag, along with a count and a reading that the log shows
+// anyway. That tag is no seal's, whatever count and last tag are put with it.
+pub proof fn open_checkpoint_is_no_seal(
+  key: Key,
+  trip: Str,
+  readings: [Reading],
+  found: [Entry],
+  seal: Seal,
+) {
+  spec start = trip_tag(key, trip)
+  spec message = message_of_seal(start, seal)
+
+  claim if keep(key, trip, readings) returns kept
+      and verify(key, trip, found, seal) returns verdict {
+    match kept.open {
+      :started(tag) =>
+        seal.tag != tag or verdict.ending is :bad_seal or collide(key, message, trip_message(trip))
+      :recorded(count, last) => seal.tag != last.tag
+        or verdict.ending is :bad_seal
+        or collide(key, message, message_at(start, kept.log, count - 1))
+      :ended(_) => false
+    }
+  }
+}
+
+// Two chains that have the same tag before some position are the same up to it.
+proof fn chains_met_all_along(
+  key: Key,
+  start: Tag,
+  log: [Entry],
+  other_start: Tag,
+  other: [Entry],
+  end: Size,
+) {
+  require end <= log.size, end <= other.size
+  require fits_up_to(key, start, log, end), fits_up_to(key, other_start, other, end)
+  decreases end
+
+  claim tag_before(start, log, end) != tag_before(other_start, other, end)
+    or (start == other_start and every i in 0..end { log[i] == other[i] })
+    or chains_collide(key, start, log, other_start, other, end)
+
+  if end > 0 {
+    chains_met_all_along(key, start, log, other_start, other, end - 1)
+  }
+}
+
 // Two chains with the same start and the same readings have the same tags.
 proof fn chains_stay_together(key: Key, start: Tag, log: [Entry], other: [Entry], end: Size) {
   require end <= log.size, end <= other.size
@@ -343,6 +439,25 @@ spec fn chains_collide(
   any i in 0..end {
     collide(key, message_at(start, log, i), message_at(other_start, other, i))
   }
+}
+
+// Whether a found log's messages collide with the real log's at some position. If it's shorter,
+// that includes the message for the real entry that would be put after it.
+spec fn restored_collides(
+  key: Key,
+  start: Tag,
+  real: [Entry],
+  found_start: Tag,
+  found: [Entry],
+) -> Bool {
+  end = found.size
+  chains_collide(key, start, real, found_start, found, min(end, real.size))
+    or (end < real.size
+      and collide(
+        key,
+        message_at(start, real, end),
+        reading_message(end, tag_before(found_start, found, end), real[end].reading),
+      ))
 }
 
 spec fn message_at(start: Tag, log: [Entry], at: Size) -> [u8; 37] {

@@ -244,7 +244,6 @@ pub fn keep(key: Key, trip: Str, readings: [Reading]) -> Kept {
   for done, reading in readings {
     invariant log.size == done and logger.count == done and logger.is_for(key, start)
     invariant logger.last_tag == tag_before(start, log, done) and fits_up_to(key, start, log, done)
-    invariant is_at_end(start, log, open)
 
     (entry, checkpoint) = logger.record_with_checkpoint(reading)
     open = checkpoint
@@ -325,8 +324,6 @@ pub proof fn other_trips_checkpoint_is_refused(
       or names_collide(key, trip, other_trip)
       or collide(key, message_of_seal(start, other.seal), message_of_seal(other_start, other.seal))
   }
-
-  if trip_message(trip) == trip_message(other_trip) { trip_message_omits_nothing(trip, other_trip) }
 
   if keep(key, other_trip, other_readings) returns other
       and resume(key, trip, found, other.open) is :carry_on(_, _) {

@@ -377,6 +377,17 @@ test "a trip that nobody edits ends as an unbroken one would, wherever the power
   expect host.stored.is_clean() and host.stored == unbroken(readings)
 }
 
+test "a trip of ten years is resumed, and an edit to its first reading is refused" {
+  readings = sample_readings(10 * 365 * 24 * 12)
+  var host = Host.new()
+  for reading in readings { host.record(reading) }
+
+  last = host.stored.log.pop()
+  expect host.answer() == :carry_on(last)
+  host.stored.log[0].reading.millidegrees += 1
+  expect host.answer() == :refused
+}
+
 // A checkpoint as a host might save it.
 data Saved { checkpoint: Checkpoint }
 

@@ -45,7 +45,7 @@ demo/main.stet also stores a log as JSON, and reports each kind of ending. `stet
 - **Store readings and tags exactly.** A time counts to the microsecond, and a tag needs all 64 bits. Many JSON readers, such as JavaScript's, round numbers that large, so give those a tag as text.
 
 ### After a restart
-The stored log can't tell the host whether to carry on with a trip, since someone may have cut it and deleted its seal. Sealing it again would make the cut look clean. So the host keeps a `Checkpoint` in a safe place, which the log's editors may read but can't change or roll back. Each one replaces the one before.
+The stored log can't tell the host whether to carry on with a trip, since someone may have cut it and deleted its seal. Sealing it again would make the cut look clean. So the host keeps a `Checkpoint` in a safe place, which the log's editors may read but can't change or roll back. Each one replaces the one before. It's plain data of a fixed size: the trip's tag at the start, then the count and the last entry, and at the end the seal. In a record of its own, `bytes.encode` writes it in at most 64 bytes.
 
 | To | Call | Then write, in this order |
 |-|-|-|
@@ -55,7 +55,7 @@ The stored log can't tell the host whether to carry on with a trip, since someon
 
 Each write has to happen whole or not at all, and be finished before the next begins. Don't show a tag or a seal anywhere until its checkpoint is kept. From then on the reading counts as recorded, or the trip as ended.
 
-After a restart, call `coldchain.resume(key, trip, log, checkpoint)` once, with the stored log and the checkpoint from the safe place.
+After a restart, call `coldchain.resume(key, trip, log, checkpoint)` once, with the stored log and the checkpoint from the safe place. It takes about as long as verifying the log.
 
 | Answer | When | What to do |
 |-|-|-|
@@ -84,7 +84,10 @@ For every key, trip name, log and seal:
 - Each tag is SipHash-2-4, under the 16 bytes that were given, of the bytes in the table above. Changing a reading, its position, the tag before it or any part of the trip's name changes the bytes that are hashed.
 - The reported position is that of the first tag that doesn't fit. Every reading before it is marked good, and none from there on. Readings before the first change to a log stay good.
 - A log that's shorter than its seal's count is reported as truncated, with the number missing, whether or not its tags fit. That takes the seal that the logger made, since an edited seal's count can't be trusted. Each other ending is reported exactly when it applies.
-- Making a key, logging and verifying never panic, unless a trip has more than 2^56 readings, which is checked at run time. Logging and verifying always finish.
+- Asking for checkpoints changes no tag or seal.
+- With an open trip's checkpoint, and a log that's whole or lacks only its last entry, `resume` gives any missing entry and a logger that's the same as the one that was lost.
+- With an ended trip's checkpoint, `resume` gives that trip's seal and no logger, whatever the log holds.
+- Making a key, logging, resuming and verifying never panic, unless a trip has more than 2^56 readings, which is checked at run time. Logging, resuming and verifying always finish.
 - A key is refused exactly when it isn't 16 bytes long, and the failure holds only its size.
 
 These are proved **unless a tag was forged,** which means that an entry holds the right hash of bytes that the logger tagged for none of the trip's readings, or a seal that of bytes other than those that it sealed:
@@ -94,6 +97,9 @@ These are proved **unless a tag was forged,** which means that an entry holds th
 These are proved **unless two of the messages involved have the same hash:**
 - Altering a reading changes its tag and every later one.
 - Under another trip's name, a log's seal is bad, and so is its first reading.
+- With an open trip's checkpoint, `resume` refuses every log but the one that was recorded, whole or without its last entry.
+- `resume` refuses the checkpoints of a trip with another name, whatever the log holds.
+- The one tag in an open trip's checkpoint gives a bad seal, whatever count and last tag are put with it.
 
 These are proved **unless one of those two happened.** Here a tag only counts as forged if the logger never hashed those bytes at all, on this trip or another with the same key, so other trips' logs are no help:
 - The reported position is exactly that of the first entry that was changed or added, even if only its tag was.
@@ -103,11 +109,12 @@ proved.stet has the laws that span the logger and the verifier.
 
 ### Where the proofs stop
 - They assume that SipHash's tags are too hard to forge or to make collide without the key, and that Stet's `siphash` keeps its own claim.
-- They take it that one Logger writes a trip from start to finish, that its name is used once with a key, and that the host hands back what it stored. Storage and restarts are the host's job.
+- They take it that a trip has one Logger at a time, that its name is used once with a key, and that the host hands back what it stored. Storage is the host's job, and so is the order of its writes.
+- They cover each restart by itself, given the latest checkpoint. `resume` can't tell that a checkpoint is an old one, or that the trip's logger is still in use.
 - They say nothing of running out of memory, of timing, or of reading the key out of the process's memory.
 
 ## What the compiler refuses
-A program doesn't compile if it prints, logs, encodes or compares a Key, prints, logs, encodes or copies a Logger, uses a Logger after sealing it, or sets a field of a Logger or a Verdict. `trace` hides a key's bytes. test/misuse.sh tries each of those. Making a key, logging and verifying can't print or save anything themselves.
+A program doesn't compile if it prints, logs, encodes or compares a Key, prints, logs, encodes or copies a Logger, uses a Logger after sealing it, or sets a field of a Logger or a Verdict. `trace` hides a key's bytes. test/misuse.sh tries each of those. Making a key, logging, resuming and verifying can't print or save anything themselves.
 
 Only key.stet can read a key's bytes, and it passes them to SipHash and nowhere else. No proof rules out a new function that gives them away, or that seals a logger in mid-trip. So test/interface.sh fails when key.stet or the package's interface gains a declaration, a case or a field, even a private one, until someone has looked at it and added it there. test/interface_catches.sh tries that with private fields.
 
@@ -115,5 +122,6 @@ Only key.stet can read a key's bytes, and it passes them to SipHash and nowhere 
 - That tags and seals match ones from OpenSSL's SipHash, including for an empty name and a long one.
 - That real tags don't collide in the cases tried: after a reading is altered, under another key, and under trip names that are nearly the same.
 - That random edits, removals, repeats, swaps, cuts and splices from another trip get the same verdict as a comparison with the original log.
-- That a host which follows the steps for a restart carries on with an untouched log, and that no mix of restarts and edits makes a cut or altered log clean.
+- That a host which follows the steps for a restart ends an untouched trip clean, wherever and however often the power fails, and that no mix of power cuts, restarts and edits makes a wrong log clean or reopens an ended trip.
+- That a checkpoint is refused under another key, reads back from JSON and from bytes, fits in 64 bytes, and in mid-trip holds no other number that makes a seal, nor either half of the key.
 - That the message for a refused key doesn't show it, and that the demo's log survives being stored as JSON.

@@ -1,5 +1,6 @@
 // Values that several modules' tests share.
 import ./coldchain { Key, Reading }
+import ./terms { Allowances, SensorTerms, Terms }
 
 // The bytes from `first` up, which for 0 is the key in SipHash's paper.
 pub fn sample_key(first: u8 = 0) -> Key { Key.new(List.filled_by(16, i => first + u8(i))) }
@@ -22,4 +23,19 @@ pub fn altered(reading: Reading, field: Field) -> Reading {
     :sensor => Reading { ..reading, sensor: reading.sensor ^ 1 }
     :temperature => Reading { ..reading, millidegrees: reading.millidegrees - 1 }
   }
+}
+
+// A time on 15 January 2027, in UTC.
+pub fn at(hour: Int, minute: Int) -> Moment {
+  Moment.from_seconds(1_799_971_200) + hour * 1h + minute * 1m
+}
+
+// A sensor that's allowed 2 to 8 °C, and may be too warm for ten minutes.
+pub fn chilled(sensor: u64) -> SensorTerms {
+  allowances = Allowances { too_cold: 0s, too_warm: 10m, silent: 0s }
+  SensorTerms { sensor, lowest: 2_000, highest: 8_000, allowances }
+}
+
+pub fn sample_terms(sensors: [SensorTerms] = [chilled(1)]) -> Terms {
+  Terms { start: at(8, 0), end: at(9, 0), reach: 15m, sensors }
 }

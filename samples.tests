@@ -1,5 +1,6 @@
 // Values that several modules' tests share.
 import ./coldchain { Key, Reading }
+import ./sensor { Totals }
 import ./terms { Allowances, SensorTerms, Terms }
 
 // The bytes from `first` up, which for 0 is the key in SipHash's paper.
@@ -38,4 +39,17 @@ pub fn chilled(sensor: u64) -> SensorTerms {
 
 pub fn sample_terms(sensors: [SensorTerms] = [chilled(1)]) -> Terms {
   Terms { start: at(8, 0), end: at(9, 0), reach: 15m, sensors }
+}
+
+pub fn reading_at(time: Moment, millidegrees: i32, sensor: u64 = 1) -> Reading {
+  Reading { time, sensor, millidegrees }
+}
+
+pub fn totals_of(
+  in_range: Duration = 0s,
+  too_cold: Duration = 0s,
+  too_warm: Duration = 0s,
+  silent: Duration = 0s,
+) -> Totals {
+  Totals { in_range, too_cold, too_warm, silent }
 }

@@ -1,0 +1,111 @@
+// Works out how one sensor spent the period, from its readings.
+import ./tags { Reading }
+import ./terms as paperwork { SensorTerms, Terms }
+
+pub data SensorReport {
+  sensor: u64,
+  totals: Totals,
+  // Of the readings that cover any of the period, or none if none does.
+  extremes: Extremes?,
+  // In time order. The time between them is in range.
+  stretches: List<Stretch>,
+}
+
+pub data Totals { in_range: Duration, too_cold: Duration, too_warm: Duration, silent: Duration }
+
+// In thousandths of a degree Celsius.
+pub data Extremes { lowest: i32, highest: i32 }
+
+// It runs from `start` up to but not including `end`.
+pub data Stretch { start: Moment, end: Moment, problem: Problem }
+
+// A cold stretch has its lowest reading, and a warm one its highest.
+pub type Problem = too_cold(i32) | too_warm(i32) | silent
+
+// The readings that have one time, which cover it together.
+data Sample { time: Moment, extremes: Extremes }
+
+// `readings` are the sensor's good ones, in any order.
+pub fn judge(terms: Terms, own: SensorTerms, take readings: List<Reading>) -> SensorReport {
+  readings.sort_by_int(reading => reading.time.micros())
+  samples = samples_of(readings)
+
+  totals = Totals { in_range: 0s, too_cold: 0s, too_warm: 0s, silent: 0s }
+  var report = SensorReport { sensor: own.sensor, totals, extremes: none, stretches: [] }
+  var counted_to = terms.start
+  for i, sample in samples {
+    next = samples.get(i + 1)?.time else terms.end
+    start = max(sample.time, terms.start)
+    end = min(min(next, sample.time + terms.reach), terms.end)
+    if start >= end { continue }
+
+    if counted_to < start { report.count(counted_to, start, :silent) }
+    report.count(start, end, problem_with(sample.extremes, own))
+    report.extremes = widened(report.extremes else sample.extremes, sample.extremes)
+    counted_to = end
+  }
+
+  if counted_to < terms.end { report.count(counted_to, terms.end, :silent) }
+  report
+}
+
+// `readings` are in time order.
+fn samples_of(readings: [Reading]) -> List<Sample> {
+  var samples = List<Sample>()
+  for reading in readings {
+    extremes = Extremes { lowest: reading.millidegrees, highest: reading.millidegrees }
+    if edit samples.last() is some(last) and last.time == reading.time {
+      last.extremes = widened(last.extremes, extremes)
+    } else {
+      samples.push(Sample { time: reading.time, extremes })
+    }
+  }
+
+  samples
+}
+
+fn widened(a: Extremes, b: Extremes) -> Extremes {
+  Extremes { lowest: min(a.lowest, b.lowest), highest: max(a.highest, b.highest) }
+}
+
+// Returns none if the readings are all in range.
+fn problem_with(extremes: Extremes, own: SensorTerms) -> Problem? {
+  if extremes.lowest < own.lowest { return :too_cold(extremes.lowest) }
+  if extremes.highest > own.highest { return :too_warm(extremes.highest) }
+  none
+}
+
+// Counts the next piece of the period, which is in range if it has no problem.
+fn SensorReport.count(edit self, start: Moment, end: Moment, problem: Problem?) {
+  match problem {
+    none => @totals.in_range += end - start
+    some(:too_cold(_)) => @totals.too_cold += end - start
+    some(:too_warm(_)) => @totals.too_warm += end - start
+    some(:silent) => @totals.silent += end - start
+  }
+
+  if problem is some(found) {
+    add_stretch(edit @stretches, Stretch { start, end, problem: found })
+  }
+}
+
+// Stretches of one kind that touch are one.
+fn add_stretch(edit stretches: List<Stretch>, next: Stretch) {
+  if edit stretches.last() is some(last)
+      and last.end == next.start
+      and worse(last.problem, next.problem) is some(problem) {
+    last = Stretch { start: last.start, end: next.end, problem }
+  } else {
+    stretches.push(next)
+  }
+}
+
+// Returns none if the two are of different kinds.
+fn worse(a: Problem, b: Problem) -> Problem? {
+  match (a, b) {
+    (:too_cold(one), :too_cold(other)) => :too_cold(min(one, other))
+    (:too_warm(one), :too_warm(other)) => :too_warm(max(one, other))
+    (:silent, :silent) => :silent
+    else => none
+  }
+}

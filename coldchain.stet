@@ -2,7 +2,8 @@
 //
 // A Logger gives each reading a keyed tag, which also covers the tag before it, and seals the
 // count and the last tag when the trip ends. `verify` replays the log with the same key, and
-// `resume` picks a trip up again after its host has restarted.
+// `inspect` also says whether the load stayed cold. `resume` picks a trip up again after its host
+// has restarted.
 
 pub module
 
@@ -10,12 +11,28 @@ must be proved
 must only panic explicitly
 
 import ./key as keys { keyed_hash }
+import ./report as reports { report_on }
+import ./sensor as one_sensor
 import ./tags { reading_message, reading_tag, seal_message, seal_tag, trip_tag }
+import ./terms as paperwork { refusal }
 
 pub type Key = keys.Key
 pub type WrongKeySize = keys.WrongKeySize
 pub type Reading = tags.Reading
 pub type Tag = tags.Tag
+
+pub type Terms = paperwork.Terms
+pub type SensorTerms = paperwork.SensorTerms
+pub type Allowances = paperwork.Allowances
+pub type BadTerms = paperwork.BadTerms
+
+pub type Report = reports.Report
+pub type Reason = reports.Reason
+pub type SensorReport = one_sensor.SensorReport
+pub type Totals = one_sensor.Totals
+pub type Extremes = one_sensor.Extremes
+pub type Stretch = one_sensor.Stretch
+pub type Problem = one_sensor.Problem
 
 // A reading and its tag, as the host stores them.
 pub data Entry { reading: Reading, tag: Tag }
@@ -285,6 +302,15 @@ fn find_bad_tag(key: Key, start: Tag, log: [Entry]) -> Size? {
   }
 
   none
+}
+
+// Verifies a log, and judges by its good readings whether the load kept to the terms. Only terms
+// are refused, and never a log.
+pub fn inspect(key: Key, trip: Str, log: [Entry], seal: Seal?, terms: Terms) -> Report
+    fails BadTerms {
+  if refusal(terms) is some(reason) { fail reason }
+  verdict = verify(key, trip, log, seal)
+  report_on(terms, verdict, log[..(verdict.first_bad else log.size)])
 }
 
 // The claims are written in terms of these definitions, which are never compiled.

@@ -1,10 +1,4 @@
-import ./samples { Field, altered, sample_key, sample_readings }
-
-fn write_log(key: Key, trip: Str, readings: [Reading]) -> (List<Entry>, Seal) {
-  var logger = Logger.new(key, trip), log = List<Entry>()
-  for reading in readings { log.push(Entry { reading, tag: logger.record(reading) }) }
-  (log, logger.seal())
-}
+import ./samples { Field, altered, sample_key, sample_readings, write_log }
 
 fn tags_of(key: Key, trip: Str, readings: [Reading]) -> List<Tag> {
   write_log(key, trip, readings).0.map(entry => entry.tag)

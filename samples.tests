@@ -1,6 +1,6 @@
 // Values that several modules' tests share.
-import ./coldchain { Key, Reading }
-import ./sensor { Totals }
+import ./coldchain { Entry, Key, Logger, Reading, Seal }
+import ./sensor { Problem, Stretch, Totals }
 import ./terms { Allowances, SensorTerms, Terms }
 
 // The bytes from `first` up, which for 0 is the key in SipHash's paper.
@@ -13,6 +13,12 @@ pub fn sample_readings(count: Size) -> List<Reading> {
     sensor: 1,
     millidegrees: i32(4_000 + i % 7 * 250),
   })
+}
+
+pub fn write_log(key: Key, trip: Str, readings: [Reading]) -> (List<Entry>, Seal) {
+  var logger = Logger.new(key, trip), log = List<Entry>()
+  for reading in readings { log.push(Entry { reading, tag: logger.record(reading) }) }
+  (log, logger.seal())
 }
 
 pub type Field = time | sensor | temperature
@@ -52,4 +58,9 @@ pub fn totals_of(
   silent: Duration = 0s,
 ) -> Totals {
   Totals { in_range, too_cold, too_warm, silent }
+}
+
+// Its start and end are in minutes past 08:00.
+pub fn stretch(start: Int, end: Int, problem: Problem) -> Stretch {
+  Stretch { start: at(8, start), end: at(8, end), problem }
 }

@@ -1,4 +1,4 @@
-import ./samples { at, chilled, reading_at, sample_terms, totals_of }
+import ./samples { at, chilled, reading_at, sample_terms, stretch, totals_of }
 
 // Each reading is given by its minutes past 08:00, and its temperature.
 fn judged(readings: [(Int, i32)]) -> SensorReport {
@@ -7,10 +7,6 @@ fn judged(readings: [(Int, i32)]) -> SensorReport {
     chilled(1),
     readings.map(((minute, degrees)) => reading_at(at(8, minute), degrees)),
   )
-}
-
-fn stretch(start: Int, end: Int, problem: Problem) -> Stretch {
-  Stretch { start: at(8, start), end: at(8, end), problem }
 }
 
 test "a reading covers the time until the next one, or until its reach runs out" {

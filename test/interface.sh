@@ -51,6 +51,17 @@ pub type Key = keys.Key
 pub type WrongKeySize = keys.WrongKeySize
 pub type Reading = tags.Reading
 pub type Tag = tags.Tag
+pub type Terms = paperwork.Terms
+pub type SensorTerms = paperwork.SensorTerms
+pub type Allowances = paperwork.Allowances
+pub type BadTerms = paperwork.BadTerms
+pub type Report = reports.Report
+pub type Reason = reports.Reason
+pub type SensorReport = one_sensor.SensorReport
+pub type Totals = one_sensor.Totals
+pub type Extremes = one_sensor.Extremes
+pub type Stretch = one_sensor.Stretch
+pub type Problem = one_sensor.Problem
 pub data Entry { reading: Reading, tag: Tag }
 pub data Seal { count: Size, last_tag: Tag, tag: Tag }
 pub unique type Logger { pub readonly count: Size, pub readonly last_tag: Tag, … }
@@ -81,6 +92,7 @@ pub fn Verdict.is_clean(self) -> Bool
 pub type Status = good | bad | unverified
 pub fn Verdict.status(self, position: Size) -> Status
 pub fn verify(key: Key, trip: Str, log: [Entry], seal: Seal?) -> Verdict
+pub fn inspect(key: Key, trip: Str, log: [Entry], seal: Seal?, terms: Terms) -> Report fails BadTerms
 
 key.stet
 pub type Key { … }
@@ -95,6 +107,40 @@ pub data Reading {
   sensor: u64,
   millidegrees: i32,
 }
+
+terms.stet
+pub data Terms {
+  start: Moment,
+  end: Moment,
+  reach: Duration,
+  sensors: List<SensorTerms>,
+}
+pub data SensorTerms { sensor: u64, lowest: i32, highest: i32, allowances: Allowances }
+pub data Allowances { too_cold: Duration, too_warm: Duration, silent: Duration }
+pub type BadTerms = | end_not_after_start | reach_not_above_zero | no_sensors | sensor_named_twice(u64) | lowest_above_highest(u64) | negative_allowance(u64)
+BadTerms is Shown
+
+report.stet
+pub type Report {
+  pub readonly verdict: Verdict,
+  pub readonly sensors: List<SensorReport>,
+  pub readonly not_in_terms: List<u64>,
+  pub readonly reasons: List<Reason>,
+}
+pub type Reason = log_not_clean | too_cold(u64) | too_warm(u64) | silent(u64)
+pub fn Report.passes(self) -> Bool
+
+sensor.stet
+pub data SensorReport {
+  sensor: u64,
+  totals: Totals,
+  extremes: Extremes?,
+  stretches: List<Stretch>,
+}
+pub data Totals { in_range: Duration, too_cold: Duration, too_warm: Duration, silent: Duration }
+pub data Extremes { lowest: i32, highest: i32 }
+pub data Stretch { start: Moment, end: Moment, problem: Problem }
+pub type Problem = too_cold(i32) | too_warm(i32) | silent
 END
 
 defines_types coldchain.stet <<'END'
@@ -102,6 +148,17 @@ pub type Key = keys.Key
 pub type WrongKeySize = keys.WrongKeySize
 pub type Reading = tags.Reading
 pub type Tag = tags.Tag
+pub type Terms = paperwork.Terms
+pub type SensorTerms = paperwork.SensorTerms
+pub type Allowances = paperwork.Allowances
+pub type BadTerms = paperwork.BadTerms
+pub type Report = reports.Report
+pub type Reason = reports.Reason
+pub type SensorReport = one_sensor.SensorReport
+pub type Totals = one_sensor.Totals
+pub type Extremes = one_sensor.Extremes
+pub type Stretch = one_sensor.Stretch
+pub type Problem = one_sensor.Problem
 pub unique type Logger {
   key: Key,
   start: Tag,

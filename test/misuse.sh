@@ -103,4 +103,11 @@ refused private-field "$verdict" 'verdict.first_bad = none'
 refused private-field "$verdict" 'verdict.ending = :complete'
 refused private-field "$verdict" 'verdict.size = 2'
 
+# Nor can a report on the load.
+terms='terms = coldchain.Terms { start: reading.time, end: reading.time + 1h, reach: 15m, sensors: [] }'
+report='var report = coldchain.inspect(key, "truck 7", log, none, terms)'
+accepted "$terms" "$report" 'Console.print("{report.passes()} {report.reasons} {report.sensors.size}")'
+refused private-field "$terms" "$report" 'report.reasons = []'
+refused private-field "$terms" "$report" 'report.sensors[0].totals.silent = 0s'
+
 exit $status

@@ -1,6 +1,6 @@
 # coldchain
 
-A Stet package that shows whether anyone has edited a temperature log. Each reading gets a keyed tag that also covers the tag before it, and the trip ends with a seal over the count and the last tag. An inspector with the same key learns that the log is clean, or else where its first bad tag is and whether readings are missing from the end.
+A Stet package that shows whether anyone has edited a temperature log. Each reading gets a keyed tag that also covers the tag before it, and the trip ends with a seal over the count and the last tag. An inspector with the same key learns that the log is clean, or else where its first bad tag is and whether readings are missing from the end. Given the paperwork's terms, they also learn whether the load stayed cold.
 
 Add it to a program with `stet add PATH/TO/THIS/FOLDER acme/coldchain`.
 
@@ -29,7 +29,7 @@ fn main() {
 }
 ```
 
-demo/main.stet also stores a log as JSON, and reports each kind of ending. `stet build demo/main.stet -o tmp/demo && tmp/demo` runs it.
+demo/main.stet also stores a log as JSON, reports each kind of ending, and inspects a day's load. `stet build demo/main.stet -o tmp/demo && tmp/demo` runs it.
 
 ## The verdict
 | Ask | For |
@@ -38,6 +38,72 @@ demo/main.stet also stores a log as JSON, and reports each kind of ending. `stet
 | `first_bad` | The position, from 0, of the first tag that doesn't fit, or none. A log that was only cut has none, so this alone doesn't make a log clean |
 | `status(position)` | `:good` before that position, `:bad` at it, and `:unverified` after it or past the end of the log |
 | `ending` | `:complete`, `:truncated(missing)`, `:overlong(extra)`, `:wrong_last_tag`, `:bad_seal` or `:no_seal` |
+
+## Whether the load stayed cold
+A clean log is only one that nobody edited. `inspect` verifies the log, and judges the load by the terms in its paperwork.
+
+```stet
+import acme/coldchain { Allowances, Entry, Key, Logger, Reading, SensorTerms, Terms }
+
+fn main() {
+  key = Key.new(Random.bytes(16))
+  start = Moment.from_seconds(1_800_000_000)  // 08:00 UTC
+
+  // Sensor 1 reads every ten minutes, and stops early.
+  var logger = Logger.new(key, "consignment 4412"), log = List<Entry>()
+  for i, millidegrees in [i32(4_100), 11_800, 4_300] {
+    reading = Reading { time: start + i * 10m, sensor: 1, millidegrees }
+    log.push(Entry { reading, tag: logger.record(reading) })
+  }
+
+  seal = logger.seal()
+
+  // It's allowed 2 to 8 °C, and may be too warm for ten minutes of the hour.
+  allowances = Allowances { too_cold: 0s, too_warm: 10m, silent: 0s }
+  sensors = [SensorTerms { sensor: 1, lowest: 2_000, highest: 8_000, allowances }]
+  terms = Terms { start, end: start + 1h, reach: 15m, sensors }
+
+  report = coldchain.inspect(key, "consignment 4412", log, seal, terms)
+  Console.print("passes: {report.passes()}")  // passes: false
+  Console.print("reasons: {report.reasons}")  // reasons: [silent(1)]
+  for own in report.sensors {
+    Console.print("sensor {own.sensor} in range: {own.totals.in_range / 1m} minutes")  // 25 minutes
+
+    // It was too warm from 08:10 to 08:20, at 11.8 °C, and silent from 08:35 to 09:00.
+    for stretch in own.stretches {
+      Console.print("{stretch.start} to {stretch.end}: {stretch.problem}")
+    }
+  }
+}
+```
+
+### The terms
+The period runs from `start` up to but not including `end`. `reach` is the longest time that one reading can speak for. Each sensor has its lowest and highest allowed temperature, and allowances for how long in all it may be too cold, too warm and silent.
+
+No log is refused, but terms are. `inspect` then fails with a `BadTerms`, which is the first of these that applies: `:end_not_after_start`, `:reach_not_above_zero`, `:no_sensors`, `:sensor_named_twice(sensor)`, `:lowest_above_highest(sensor)` or `:negative_allowance(sensor)`.
+
+### How time is counted
+- Only readings that the verdict marks good are used. Each sensor is judged alone, by its readings' times, whatever order they were recorded in. Times are exact to the microsecond.
+- A reading covers the time from its own until that sensor's next later reading, or until the reach runs out, if that's sooner. Only time inside the period counts, so a reading from before the start may cover some of it, and one at the end covers none.
+- Covered time is too cold if the reading is below the lowest allowed, too warm if it's above the highest, and otherwise in range. Time that nothing covers is silent.
+- A sensor's readings with the same time cover it together. It's too cold if any of them is, and otherwise too warm if any is.
+
+### The report
+| Ask | For |
+|-|-|
+| `passes()` | Whether the log is clean and no sensor is over an allowance. A total that equals its allowance isn't over |
+| `reasons` | Every reason that it doesn't pass: first `:log_not_clean`, and then, sensor by sensor, `:too_cold(sensor)`, `:too_warm(sensor)` and `:silent(sensor)` |
+| `verdict` | What `verify` says of the log |
+| `sensors` | A `SensorReport` for each sensor, in the terms' order |
+| `not_in_terms` | The other sensors that have good readings, once each, lowest number first. They don't affect the outcome |
+
+| Ask a `SensorReport` | For |
+|-|-|
+| `totals` | Its time `in_range`, `too_cold`, `too_warm` and `silent` |
+| `extremes` | The `lowest` and `highest` of the readings that cover any of the period, or none if none does |
+| `stretches` | The time that wasn't in range, in order. Each has a `start`, an `end` and a `problem`, which is `:too_cold(lowest)`, `:too_warm(highest)` or `:silent`. Stretches of one kind that touch are one |
+
+Ten million readings, from ten sensors or a thousand and in any order, take about 1.5 s.
 
 ## What the host has to do
 - **Use each trip name only once with a key,** and give the inspector the name from the paperwork, not from the log. That's what stops one trip's log from standing in for another's, and nothing checks it for you. A truck's or a fridge's name alone won't do.
@@ -114,7 +180,7 @@ proved.stet has the laws that span the logger and the verifier.
 - They say nothing of running out of memory, of timing, or of reading the key out of the process's memory.
 
 ## What the compiler refuses
-A program doesn't compile if it prints, logs, encodes or compares a Key, prints, logs, encodes or copies a Logger, uses a Logger after sealing it, or sets a field of a Logger or a Verdict. `trace` hides a key's bytes. test/misuse.sh tries each of those. Making a key, logging, resuming and verifying can't print or save anything themselves.
+A program doesn't compile if it prints, logs, encodes or compares a Key, prints, logs, encodes or copies a Logger, uses a Logger after sealing it, or sets a field of a Logger, a Verdict or a Report. `trace` hides a key's bytes. test/misuse.sh tries each of those. Making a key, logging, resuming and verifying can't print or save anything themselves.
 
 Only key.stet can read a key's bytes, and it passes them to SipHash and nowhere else. No proof rules out a new function that gives them away, or that seals a logger in mid-trip. So test/interface.sh fails when key.stet or the package's interface gains a declaration, a case or a field, even a private one, until someone has looked at it and added it there. test/interface_catches.sh tries that with private fields.
 

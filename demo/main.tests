@@ -1,6 +1,6 @@
 import system { FakeLog, FakeStdout }
 
-test "the stored log is clean, and each cover-up is caught" {
+test "the stored log is clean, each cover-up is caught, and a load that got warm fails" {
   var stdout = FakeStdout.new()
   code = with Console = edit stdout, Log = FakeLog.new() { main() }
   expect code == 0
@@ -17,5 +17,15 @@ test "the stored log is clean, and each cover-up is caught" {
     "The seal is rewritten to match: NOT CLEAN",
     "  readings: good good good",
     "  ending:   the seal doesn't fit, so readings may be missing",
+    "A day with a power cut: FAILS",
+    "  log: clean",
+    "  sensor 1:",
+    "    in range 1210 min, too cold 0 min",
+    "    too warm 60 min, silent 170 min",
+    "    lowest 4.2 °C, highest 14 °C",
+    "    2027-01-15T10:10:00.000Z to 2027-01-15T13:00:00.000Z: silent",
+    "    2027-01-15T13:00:00.000Z to 2027-01-15T14:00:00.000Z: too warm, up to 14 °C",
+    "  reason: sensor 1 was too warm for too long",
+    "  reason: sensor 1 was silent for too long",
   ]
 }

@@ -308,6 +308,11 @@ fn find_bad_tag(key: Key, start: Tag, log: [Entry]) -> Size? {
 // are refused, and never a log.
 pub fn inspect(key: Key, trip: Str, log: [Entry], seal: Seal?, terms: Terms) -> Report
     fails BadTerms {
+  // Whoever edits a log or a seal can't keep the inspector from getting a report.
+  claim never panics
+  claim terminates
+  claim if refusal(terms) is some(reason) { fails reason } else { succeeds }
+
   if refusal(terms) is some(reason) { fail reason }
   verdict = verify(key, trip, log, seal)
   report_on(terms, verdict, log[..(verdict.first_bad else log.size)])

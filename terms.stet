@@ -39,6 +39,28 @@ BadTerms is Shown {
 
 // Returns the first of BadTerms's cases that applies, or none if the terms are sound.
 pub fn refusal(terms: Terms) -> BadTerms? {
+  spec sensors = terms.sensors
+
+  claim if terms.end <= terms.start {
+    result == :end_not_after_start
+  } else if terms.reach <= 0s {
+    result == :reach_not_above_zero
+  } else if sensors.size == 0 {
+    result == :no_sensors
+  } else if not are_distinct(sensors) {
+    result is some(:sensor_named_twice(sensor)) and any j in 0..sensors.size {
+      sensors[j].sensor == sensor and any i in 0..j { sensors[i].sensor == sensor }
+    }
+  } else if any own in sensors { own.lowest > own.highest } {
+    result is some(:lowest_above_highest(sensor))
+      and any own in sensors { own.sensor == sensor and own.lowest > own.highest }
+  } else if any own in sensors { has_negative(own.allowances) } {
+    result is some(:negative_allowance(sensor))
+      and any own in sensors { own.sensor == sensor and has_negative(own.allowances) }
+  } else {
+    result is none
+  }
+
   if terms.end <= terms.start { return :end_not_after_start }
   if terms.reach <= 0s { return :reach_not_above_zero }
   if terms.sensors.is_empty() { return :no_sensors }
@@ -58,10 +80,25 @@ pub fn refusal(terms: Terms) -> BadTerms? {
 
 fn first_repeat(sensors: [SensorTerms]) -> u64? {
   var named = Set<u64>()
-  for own in sensors {
+  for done, own in sensors {
+    invariant are_distinct(sensors[..done])
+    invariant every sensor: u64 {
+      named.has(sensor) == any i in 0..done { sensors[i].sensor == sensor }
+    }
+
     if named.has(own.sensor) { return own.sensor }
     named.add(own.sensor)
   }
 
   none
+}
+
+pub spec fn are_distinct(sensors: [SensorTerms]) -> Bool {
+  every j in 0..sensors.size {
+    every i in 0..j { sensors[i].sensor != sensors[j].sensor }
+  }
+}
+
+spec fn has_negative(allowances: Allowances) -> Bool {
+  allowances.too_cold < 0s or allowances.too_warm < 0s or allowances.silent < 0s
 }

@@ -11,8 +11,8 @@ must be proved
 must only panic explicitly
 
 import ./key as keys { keyed_hash }
-import ./report as reports { report_on }
-import ./sensor as one_sensor
+import ./report as reports { is_allowed, lists_the_others, report_on }
+import ./sensor as one_sensor { adds_up }
 import ./tags { reading_message, reading_tag, seal_message, seal_tag, trip_tag }
 import ./terms as paperwork { refusal }
 
@@ -313,6 +313,31 @@ pub fn inspect(key: Key, trip: Str, log: [Entry], seal: Seal?, terms: Terms) -> 
   claim terminates
   claim if refusal(terms) is some(reason) { fails reason } else { succeeds }
 
+  claim if succeeds { result.verdict == verify(key, trip, log, seal) }
+  claim if succeeds {
+    every i: Size {
+      (i < good_part(log, result.verdict).size) == (result.verdict.status(i) == :good)
+    }
+  }
+
+  // Each sensor of the terms has a report, whose totals add up to the period.
+  claim if succeeds {
+    result.sensors.size == terms.sensors.size and every i, own in terms.sensors {
+      result.sensors[i].sensor == own.sensor and adds_up(result.sensors[i], terms.start, terms.end)
+    }
+  }
+
+  claim if succeeds {
+    lists_the_others(result.not_in_terms, terms, good_part(log, result.verdict))
+  }
+
+  // The load passes exactly when the log is clean and no sensor is over an allowance.
+  claim if succeeds {
+    result.passes()
+      == (result.verdict.is_clean()
+        and every i, own in terms.sensors { is_allowed(result.sensors[i].totals, own.allowances) })
+  }
+
   if refusal(terms) is some(reason) { fail reason }
   verdict = verify(key, trip, log, seal)
   report_on(terms, verdict, log[..(verdict.first_bad else log.size)])
@@ -369,4 +394,9 @@ pub spec fn is_one_past_end(key: Key, start: Tag, log: [Entry], kept: Checkpoint
     and count == log.size + 1
     and last.tag
       == keyed_hash(key, reading_message(log.size, tag_before(start, log, log.size), last.reading))
+}
+
+// The entries that a log's verdict marks good.
+pub spec fn good_part(log: [Entry], verdict: Verdict) -> [Entry] {
+  log.first_items(verdict.first_bad else log.size)
 }

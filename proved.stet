@@ -5,8 +5,8 @@
 // reported, or else the log holds the right hash of a message that the logger never tagged.
 // Likewise, two tags are proved to differ unless two messages that were really hashed collide.
 import ./coldchain {
-  Checkpoint, Entry, Key, Logger, Reading, Seal, fits_up_to, is_at_end, is_seal_of, resume,
-  tag_before, verify,
+  Checkpoint, Entry, Key, Logger, Reading, Seal, Terms, fits_up_to, good_part, inspect, is_at_end,
+  is_seal_of, resume, tag_before, verify,
 }
 import ./key as keys { keyed_hash }
 import ./tags {
@@ -353,6 +353,24 @@ pub proof fn open_checkpoint_is_no_seal(
         or collide(key, message, message_at(start, kept.log, count - 1))
       :ended(_) => false
     }
+  }
+}
+
+// A reading that isn't good has no effect on a report's figures. Two logs with the same good
+// entries get the same ones, whatever else they hold and whatever their seals.
+pub proof fn only_good_readings_count(
+  key: Key,
+  trip: Str,
+  log: [Entry],
+  seal: Seal?,
+  other_log: [Entry],
+  other_seal: Seal?,
+  terms: Terms,
+) {
+  claim if inspect(key, trip, log, seal, terms) returns report
+      and inspect(key, trip, other_log, other_seal, terms) returns other
+      and good_part(log, report.verdict) == good_part(other_log, other.verdict) {
+    report.sensors == other.sensors and report.not_in_terms == other.not_in_terms
   }
 }
 

@@ -1,8 +1,8 @@
 // Judges a load by the good part of its log. This module never sees the key.
 import ./coldchain { Entry, Verdict }
-import ./sensor as one_sensor { SensorReport, judge }
+import ./sensor as one_sensor { SensorReport, Totals, adds_up, judge }
 import ./tags { Reading }
-import ./terms as paperwork { SensorTerms, Terms }
+import ./terms as paperwork { Allowances, SensorTerms, Terms, are_distinct }
 
 // What `inspect` found.
 pub type Report {
@@ -23,28 +23,96 @@ pub fn Report.passes(self) -> Bool { @reasons.is_empty() }
 
 // `good` is the entries that the verdict marks good.
 pub fn report_on(terms: Terms, verdict: Verdict, good: [Entry]) -> Report {
-  var unjudged = readings_by_sensor(good), sensors = List<SensorReport>()
-  var reasons: List<Reason> = if verdict.is_clean() { [] } else { [:log_not_clean] }
-  for own in terms.sensors {
-    report = judge(terms, own, unjudged.swap_remove(own.sensor) else [])
-    add_reasons(edit reasons, own, report)
-    sensors.push(report)
+  proved require terms.start < terms.end and are_distinct(terms.sensors)
+
+  (sensors, not_in_terms) = survey(terms, good)
+  reasons = reasons_to_fail(terms, verdict, sensors)
+  Report { verdict, sensors, not_in_terms, reasons }
+}
+
+// Returns a report on each sensor that's in the terms, and the numbers of the others.
+fn survey(terms: Terms, good: [Entry]) -> (List<SensorReport>, List<u64>) {
+  proved require terms.start < terms.end and are_distinct(terms.sensors)
+
+  claim result.0.size == terms.sensors.size
+  claim every i, own in terms.sensors {
+    result.0[i].sensor == own.sensor and adds_up(result.0[i], terms.start, terms.end)
   }
 
-  Report { verdict, sensors, not_in_terms: unjudged.keys().sorted(), reasons }
+  claim lists_the_others(result.1, terms, good)
+
+  var unjudged = readings_by_sensor(good), sensors = List<SensorReport>()
+  for done, own in terms.sensors {
+    invariant sensors.size == done
+    invariant every i in 0..done {
+      sensors[i].sensor == terms.sensors[i].sensor and adds_up(sensors[i], terms.start, terms.end)
+    }
+
+    invariant every sensor: u64 {
+      unjudged.has(sensor)
+        == (has_read(good, sensor) and not is_named(terms.sensors[..done], sensor))
+    }
+
+    sensors.push(judge(terms, own, unjudged.swap_remove(own.sensor) else []))
+  }
+
+  (sensors, unjudged.keys().sorted())
 }
 
 fn readings_by_sensor(entries: [Entry]) -> Map<u64, List<Reading>> {
+  claim every sensor: u64 { result.has(sensor) == has_read(entries, sensor) }
+
   var readings = Map<u64, List<Reading>>()
-  for entry in entries {
+  for done, entry in entries {
+    invariant every sensor: u64 { readings.has(sensor) == has_read(entries[..done], sensor) }
+
     readings.get_or_insert(entry.reading.sensor, []).push(entry.reading)
   }
 
   readings
 }
 
-fn add_reasons(edit reasons: List<Reason>, own: SensorTerms, report: SensorReport) {
-  if report.totals.too_cold > own.allowances.too_cold { reasons.push(:too_cold(own.sensor)) }
-  if report.totals.too_warm > own.allowances.too_warm { reasons.push(:too_warm(own.sensor)) }
-  if report.totals.silent > own.allowances.silent { reasons.push(:silent(own.sensor)) }
+fn reasons_to_fail(terms: Terms, verdict: Verdict, sensors: [SensorReport]) -> List<Reason> {
+  proved require sensors.size == terms.sensors.size
+
+  claim result.is_empty()
+    == (verdict.is_clean()
+      and every i, own in terms.sensors { is_allowed(sensors[i].totals, own.allowances) })
+
+  var reasons: List<Reason> = if verdict.is_clean() { [] } else { [:log_not_clean] }
+  for done, own in terms.sensors {
+    invariant reasons.is_empty()
+      == (verdict.is_clean()
+        and every i in 0..done { is_allowed(sensors[i].totals, terms.sensors[i].allowances) })
+
+    totals = sensors[done].totals
+    if totals.too_cold > own.allowances.too_cold { reasons.push(:too_cold(own.sensor)) }
+    if totals.too_warm > own.allowances.too_warm { reasons.push(:too_warm(own.sensor)) }
+    if totals.silent > own.allowances.silent { reasons.push(:silent(own.sensor)) }
+  }
+
+  reasons
+}
+
+// The claims are written in terms of these definitions, which are never compiled.
+
+pub spec fn is_allowed(totals: Totals, allowances: Allowances) -> Bool {
+  totals.too_cold <= allowances.too_cold
+    and totals.too_warm <= allowances.too_warm
+    and totals.silent <= allowances.silent
+}
+
+// Whether `others` is the sensors that have entries but aren't in the terms, lowest first.
+pub spec fn lists_the_others(others: [u64], terms: Terms, entries: [Entry]) -> Bool {
+  every i in 1..others.size { others[i - 1] < others[i] } and every sensor: u64 {
+    others.has(sensor) == (has_read(entries, sensor) and not is_named(terms.sensors, sensor))
+  }
+}
+
+spec fn has_read(entries: [Entry], sensor: u64) -> Bool {
+  any entry in entries { entry.reading.sensor == sensor }
+}
+
+spec fn is_named(sensors: [SensorTerms], sensor: u64) -> Bool {
+  any own in sensors { own.sensor == sensor }
 }

@@ -1,4 +1,4 @@
-import ./coldchain { Allowances, Extremes, Stretch, Totals, inspect, verify }
+import ./coldchain { Extremes, Stretch, inspect, verify }
 import ./samples {
   at, chilled, reading_at, sample_key, sample_terms, stretch, totals_of, write_log,
 }

@@ -27,6 +27,11 @@ data Sample { time: Moment, extremes: Extremes }
 
 // `readings` are the sensor's good ones, in any order.
 pub fn judge(terms: Terms, own: SensorTerms, take readings: List<Reading>) -> SensorReport {
+  proved require terms.start < terms.end
+
+  claim result.sensor == own.sensor
+  claim adds_up(result, terms.start, terms.end)
+
   readings.sort_by_int(reading => reading.time.micros())
   samples = samples_of(readings)
 
@@ -34,6 +39,10 @@ pub fn judge(terms: Terms, own: SensorTerms, take readings: List<Reading>) -> Se
   var report = SensorReport { sensor: own.sensor, totals, extremes: none, stretches: [] }
   var counted_to = terms.start
   for i, sample in samples {
+    invariant report.sensor == own.sensor and adds_up(report, terms.start, counted_to)
+    invariant terms.start <= counted_to <= terms.end
+    invariant i == samples.size or counted_to <= max(samples[i].time, terms.start)
+
     next = samples.get(i + 1)?.time else terms.end
     start = max(sample.time, terms.start)
     end = min(min(next, sample.time + terms.reach), terms.end)
@@ -51,8 +60,22 @@ pub fn judge(terms: Terms, own: SensorTerms, take readings: List<Reading>) -> Se
 
 // `readings` are in time order.
 fn samples_of(readings: [Reading]) -> List<Sample> {
+  proved require every j in 0..readings.size {
+    every i in 0..j { readings[i].time <= readings[j].time }
+  }
+
+  claim every j in 0..result.size {
+    every i in 0..j { result[i].time < result[j].time }
+  }
+
   var samples = List<Sample>()
-  for reading in readings {
+  for done, reading in readings {
+    invariant every j in 0..samples.size {
+      every i in 0..j { samples[i].time < samples[j].time }
+    }
+
+    invariant every sample in samples { done > 0 and sample.time <= readings[done - 1].time }
+
     extremes = Extremes { lowest: reading.millidegrees, highest: reading.millidegrees }
     if edit samples.last() is some(last) and last.time == reading.time {
       last.extremes = widened(last.extremes, extremes)
@@ -77,6 +100,13 @@ fn problem_with(extremes: Extremes, own: SensorTerms) -> Problem? {
 
 // Counts the next piece of the period, which is in range if it has no problem.
 fn SensorReport.count(edit self, start: Moment, end: Moment, problem: Problem?) {
+  proved require start < end
+
+  claim @sensor == old @sensor and @extremes == old @extremes
+  claim every first: Moment {
+    if adds_up(old self, first, start) { adds_up(self, first, end) }
+  }
+
   match problem {
     none => @totals.in_range += end - start
     some(:too_cold(_)) => @totals.too_cold += end - start
@@ -107,5 +137,54 @@ fn worse(a: Problem, b: Problem) -> Problem? {
     (:too_warm(one), :too_warm(other)) => :too_warm(max(one, other))
     (:silent, :silent) => :silent
     else => none
+  }
+}
+
+// The claims are written in terms of these definitions, which are never compiled.
+
+pub spec type Condition = in_range | too_cold | too_warm | silent
+
+pub spec fn condition_of(problem: Problem?) -> Condition {
+  match problem {
+    none => :in_range
+    some(:too_cold(_)) => :too_cold
+    some(:too_warm(_)) => :too_warm
+    some(:silent) => :silent
+  }
+}
+
+// Whether the totals add up to the time from `start` to `end`, and agree with the stretches. It's
+// in microseconds, since a sum of Durations is clamped.
+pub spec fn adds_up(report: SensorReport, start: Moment, end: Moment) -> Bool {
+  Totals { in_range, too_cold, too_warm, silent } = report.totals
+  in_range.micros() + too_cold.micros() + too_warm.micros() + silent.micros()
+      == end.micros() - start.micros()
+    and in_range >= 0s
+    and too_cold >= 0s
+    and too_warm >= 0s
+    and silent >= 0s
+    and too_cold.micros() == micros_in(report.stretches, :too_cold)
+    and too_warm.micros() == micros_in(report.stretches, :too_warm)
+    and silent.micros() == micros_in(report.stretches, :silent)
+    and are_apart(report.stretches, start, end)
+}
+
+spec fn micros_in(stretches: [Stretch], condition: Condition) -> Int {
+  stretches.sum(stretch => if condition_of(stretch.problem) == condition {
+    stretch.end.micros() - stretch.start.micros()
+  } else {
+    0
+  })
+}
+
+// Whether the stretches are between `start` and `end` and in time order, and none is empty,
+// overlaps another, or touches one of its own kind.
+spec fn are_apart(stretches: [Stretch], start: Moment, end: Moment) -> Bool {
+  every j, later in stretches {
+    start <= later.start < later.end <= end and every i in 0..j {
+      stretches[i].end < later.start
+        or (stretches[i].end == later.start
+          and condition_of(stretches[i].problem) != condition_of(later.problem))
+    }
   }
 }

@@ -1,4 +1,7 @@
 // Works out how one sensor spent the period, from its readings.
+
+part sensor_proofs
+
 import ./tags { Reading }
 import ./terms as paperwork { SensorTerms, Terms }
 
@@ -31,9 +34,12 @@ pub fn judge(terms: Terms, own: SensorTerms, take readings: List<Reading>) -> Se
 
   claim result.sensor == own.sensor
   claim adds_up(result, terms.start, terms.end)
+  claim is_true_to(result, old readings, terms, own)
 
   readings.sort_by_int(reading => reading.time.micros())
   samples = samples_of(readings)
+  spec given = old readings
+  prove summarize(samples, given)
 
   totals = Totals { in_range: 0s, too_cold: 0s, too_warm: 0s, silent: 0s }
   var report = SensorReport { sensor: own.sensor, totals, extremes: none, stretches: [] }
@@ -42,19 +48,61 @@ pub fn judge(terms: Terms, own: SensorTerms, take readings: List<Reading>) -> Se
     invariant report.sensor == own.sensor and adds_up(report, terms.start, counted_to)
     invariant terms.start <= counted_to <= terms.end
     invariant i == samples.size or counted_to <= max(samples[i].time, terms.start)
+    invariant every k in 0..i {
+      cover_end(samples, k, terms) <= max(samples[k].time, counted_to)
+    }
+
+    invariant follows(report.stretches, given, terms.reach, own, terms.start, counted_to)
+    invariant are_extremes(report.extremes, given, terms.reach, terms.start, counted_to)
 
     next = samples.get(i + 1)?.time else terms.end
     start = max(sample.time, terms.start)
     end = min(min(next, sample.time + terms.reach), terms.end)
     if start >= end { continue }
 
-    if counted_to < start { report.count(counted_to, start, :silent) }
+    proof gap_is_silent(samples, given, terms, i, counted_to, start)
+    proof sample_covers(samples, given, terms, i, start, end)
+    proof extremes_join(report.extremes, none, given, terms.reach, terms.start, counted_to, start)
+    proof extremes_join(
+      report.extremes, sample.extremes, given, terms.reach, terms.start, start, end,
+    )
+
+    spec before = report.stretches
+    if counted_to < start {
+      report.count(counted_to, start, :silent)
+      proof piece_follows(
+        before, report.stretches, given, terms.reach, own, terms.start, counted_to, start, :silent,
+      )
+    }
+
+    spec between = report.stretches
     report.count(start, end, problem_with(sample.extremes, own))
+    proof piece_follows(
+      between,
+      report.stretches,
+      given,
+      terms.reach,
+      own,
+      terms.start,
+      start,
+      end,
+      problem_with(sample.extremes, own),
+    )
     report.extremes = widened(report.extremes else sample.extremes, sample.extremes)
     counted_to = end
   }
 
-  if counted_to < terms.end { report.count(counted_to, terms.end, :silent) }
+  proof gap_is_silent(samples, given, terms, samples.size, counted_to, terms.end)
+  proof extremes_join(report.extremes, none, given, terms.reach, terms.start, counted_to, terms.end)
+  spec before = report.stretches
+  if counted_to < terms.end {
+    report.count(counted_to, terms.end, :silent)
+    proof piece_follows(
+      before, report.stretches, given, terms.reach, own, terms.start, counted_to, terms.end,
+      :silent,
+    )
+  }
+
   report
 }
 
@@ -64,15 +112,11 @@ fn samples_of(readings: [Reading]) -> List<Sample> {
     every i in 0..j { readings[i].time <= readings[j].time }
   }
 
-  claim every j in 0..result.size {
-    every i in 0..j { result[i].time < result[j].time }
-  }
+  claim summarize(result, readings)
 
   var samples = List<Sample>()
   for done, reading in readings {
-    invariant every j in 0..samples.size {
-      every i in 0..j { samples[i].time < samples[j].time }
-    }
+    invariant summarize(samples, readings[..done])
 
     invariant every sample in samples { done > 0 and sample.time <= readings[done - 1].time }
 
@@ -103,6 +147,7 @@ fn SensorReport.count(edit self, start: Moment, end: Moment, problem: Problem?) 
   proved require start < end
 
   claim @sensor == old @sensor and @extremes == old @extremes
+  claim is_extended(old @stretches, @stretches, start, end, problem)
   claim every first: Moment {
     if adds_up(old self, first, start) { adds_up(self, first, end) }
   }
@@ -187,4 +232,145 @@ spec fn are_apart(stretches: [Stretch], start: Moment, end: Moment) -> Bool {
           and condition_of(stretches[i].problem) != condition_of(later.problem))
     }
   }
+}
+
+// Whether a report's stretches and extremes are those that a sensor's readings give.
+pub spec fn is_true_to(
+  report: SensorReport,
+  readings: [Reading],
+  terms: Terms,
+  own: SensorTerms,
+) -> Bool {
+  follows(report.stretches, readings, terms.reach, own, terms.start, terms.end)
+    and are_extremes(report.extremes, readings, terms.reach, terms.start, terms.end)
+}
+
+// Whether each stretch is right, and every other instant from `start` to `end` is in range.
+spec fn follows(
+  stretches: [Stretch],
+  readings: [Reading],
+  reach: Duration,
+  own: SensorTerms,
+  start: Moment,
+  end: Moment,
+) -> Bool {
+  (every stretch in stretches {
+    is_right(stretch.problem, readings, reach, own, stretch.start, stretch.end)
+  })
+    and every instant: Moment {
+      if start <= instant < end and not is_in_stretch(stretches, instant) {
+        condition_at(readings, reach, own, instant) == :in_range
+      }
+    }
+}
+
+pub spec fn is_in_stretch(stretches: [Stretch], instant: Moment) -> Bool {
+  any stretch in stretches { stretch.start <= instant < stretch.end }
+}
+
+// Whether every instant from `start` to `end` has that kind of problem, and its temperature is the
+// worst of the readings that cover any of them.
+spec fn is_right(
+  problem: Problem?,
+  readings: [Reading],
+  reach: Duration,
+  own: SensorTerms,
+  start: Moment,
+  end: Moment,
+) -> Bool {
+  (every instant: Moment {
+    if start <= instant < end {
+      condition_at(readings, reach, own, instant) == condition_of(problem)
+    }
+  })
+    and match problem {
+      some(:too_cold(lowest)) => is_lowest(lowest, readings, reach, start, end)
+      some(:too_warm(highest)) => is_highest(highest, readings, reach, start, end)
+      else => true
+    }
+}
+
+spec fn condition_at(
+  readings: [Reading],
+  reach: Duration,
+  own: SensorTerms,
+  instant: Moment,
+) -> Condition {
+  if any it in readings {
+    covers(it, readings, reach, instant) and it.millidegrees < own.lowest
+  } {
+    :too_cold
+  } else if any it in readings {
+    covers(it, readings, reach, instant) and it.millidegrees > own.highest
+  } {
+    :too_warm
+  } else if any it in readings { covers(it, readings, reach, instant) } {
+    :in_range
+  } else {
+    :silent
+  }
+}
+
+// Whether an instant is within a reading's reach, and before its sensor's next later reading.
+spec fn covers(reading: Reading, readings: [Reading], reach: Duration, instant: Moment) -> Bool {
+  0s <= instant - reading.time < reach
+    and every other in readings { not (reading.time < other.time <= instant) }
+}
+
+// If a reading covers any of the time from `start` to `end`, it covers the first instant of it that
+// isn't before its own.
+spec fn covers_part(
+  reading: Reading,
+  readings: [Reading],
+  reach: Duration,
+  start: Moment,
+  end: Moment,
+) -> Bool {
+  first = max(reading.time, start)
+  first < end and covers(reading, readings, reach, first)
+}
+
+spec fn are_extremes(
+  extremes: Extremes?,
+  readings: [Reading],
+  reach: Duration,
+  start: Moment,
+  end: Moment,
+) -> Bool {
+  if extremes is some(found) {
+    is_lowest(found.lowest, readings, reach, start, end)
+      and is_highest(found.highest, readings, reach, start, end)
+  } else {
+    every it in readings { not covers_part(it, readings, reach, start, end) }
+  }
+}
+
+spec fn is_lowest(
+  lowest: i32,
+  readings: [Reading],
+  reach: Duration,
+  start: Moment,
+  end: Moment,
+) -> Bool {
+  (any it in readings {
+    covers_part(it, readings, reach, start, end) and it.millidegrees == lowest
+  })
+    and every it in readings {
+      if covers_part(it, readings, reach, start, end) { it.millidegrees >= lowest }
+    }
+}
+
+spec fn is_highest(
+  highest: i32,
+  readings: [Reading],
+  reach: Duration,
+  start: Moment,
+  end: Moment,
+) -> Bool {
+  (any it in readings {
+    covers_part(it, readings, reach, start, end) and it.millidegrees == highest
+  })
+    and every it in readings {
+      if covers_part(it, readings, reach, start, end) { it.millidegrees <= highest }
+    }
 }

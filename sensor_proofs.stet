@@ -1,0 +1,170 @@
+// The lemmas behind `judge`'s claims.
+part of sensor
+
+// Whether there's a sample for each time that has readings, in order, with their extremes.
+spec fn summarize(samples: [Sample], readings: [Reading]) -> Bool {
+  (every j in 0..samples.size {
+    every i in 0..j { samples[i].time < samples[j].time }
+  })
+    and (every it in readings {
+      any sample in samples {
+        sample.time == it.time
+          and sample.extremes.lowest <= it.millidegrees <= sample.extremes.highest
+      }
+    })
+    and every sample in samples {
+      (any it in readings {
+        it.time == sample.time and it.millidegrees == sample.extremes.lowest
+      })
+        and any it in readings {
+          it.time == sample.time and it.millidegrees == sample.extremes.highest
+        }
+    }
+}
+
+// When a sample stops covering, or the period's end if that's sooner.
+spec fn cover_end(samples: [Sample], at: Int, terms: Terms) -> Moment {
+  require 0 <= at < samples.size
+
+  next = if at + 1 < samples.size { samples[at + 1].time } else { terms.end }
+  min(min(next, samples[at].time + terms.reach), terms.end)
+}
+
+// Whether `after` is `before` with one more piece of the period counted.
+spec fn is_extended(
+  before: [Stretch],
+  after: [Stretch],
+  start: Moment,
+  end: Moment,
+  problem: Problem?,
+) -> Bool {
+  found = problem else return after == before
+  if before.last() is some(last)
+      and last.end == start
+      and worse(last.problem, found) is some(worst) {
+    after
+      == before.with_item_at(before.size - 1, Stretch { start: last.start, end, problem: worst })
+  } else {
+    after == before + [Stretch { start, end, problem: found }]
+  }
+}
+
+// Nothing covers the time after the samples before `at` have run out, and before that one begins.
+proof fn gap_is_silent(
+  samples: [Sample],
+  readings: [Reading],
+  terms: Terms,
+  at: Int,
+  start: Moment,
+  end: Moment,
+) {
+  require summarize(samples, readings), 0 <= at <= samples.size, end <= terms.end
+  require every k in 0..at { cover_end(samples, k, terms) <= max(samples[k].time, start) }
+  require at == samples.size or end <= max(samples[at].time, start)
+
+  claim are_extremes(none, readings, terms.reach, start, end)
+  claim every own: SensorTerms { is_right(:silent, readings, terms.reach, own, start, end) }
+
+  prove every instant: Moment {
+    every it in readings {
+      if start <= instant < end { not covers(it, readings, terms.reach, instant) }
+    }
+  }
+}
+
+// Until a sample runs out, the readings that cover the time are just those that it was made of.
+proof fn sample_covers(
+  samples: [Sample],
+  readings: [Reading],
+  terms: Terms,
+  at: Int,
+  start: Moment,
+  end: Moment,
+) {
+  require summarize(samples, readings), 0 <= at < samples.size
+  require samples[at].time <= start < end <= cover_end(samples, at, terms)
+
+  claim are_extremes(samples[at].extremes, readings, terms.reach, start, end)
+  claim every own: SensorTerms {
+    is_right(problem_with(samples[at].extremes, own), readings, terms.reach, own, start, end)
+  }
+
+  prove every instant: Moment {
+    every it in readings {
+      if start <= instant < end {
+        covers(it, readings, terms.reach, instant) == (it.time == samples[at].time)
+      }
+    }
+  }
+
+  prove every it in readings {
+    covers_part(it, readings, terms.reach, start, end) == (it.time == samples[at].time)
+  }
+
+  prove every it in readings {
+    if it.time == samples[at].time {
+      samples[at].extremes.lowest <= it.millidegrees <= samples[at].extremes.highest
+    }
+  }
+}
+
+proof fn parts_join(
+  readings: [Reading],
+  reach: Duration,
+  start: Moment,
+  middle: Moment,
+  end: Moment,
+) {
+  require start <= middle <= end
+
+  claim every it in readings {
+    covers_part(it, readings, reach, start, end)
+      == (covers_part(it, readings, reach, start, middle)
+        or covers_part(it, readings, reach, middle, end))
+  }
+}
+
+proof fn extremes_join(
+  first: Extremes?,
+  second: Extremes?,
+  readings: [Reading],
+  reach: Duration,
+  start: Moment,
+  middle: Moment,
+  end: Moment,
+) {
+  require start <= middle <= end
+  require are_extremes(first, readings, reach, start, middle)
+  require are_extremes(second, readings, reach, middle, end)
+
+  claim if second is some(found) {
+    are_extremes(widened(first else found, found), readings, reach, start, end)
+  } else {
+    are_extremes(first, readings, reach, start, end)
+  }
+
+  parts_join(readings, reach, start, middle, end)
+}
+
+proof fn piece_follows(
+  before: [Stretch],
+  after: [Stretch],
+  readings: [Reading],
+  reach: Duration,
+  own: SensorTerms,
+  start: Moment,
+  middle: Moment,
+  end: Moment,
+  problem: Problem?,
+) {
+  require middle < end, every stretch in before { stretch.start < stretch.end }
+  require follows(before, readings, reach, own, start, middle)
+  require is_right(problem, readings, reach, own, middle, end)
+  require is_extended(before, after, middle, end, problem)
+
+  claim follows(after, readings, reach, own, start, end)
+
+  if before.last() is some(last) and last.end == middle {
+    parts_join(readings, reach, last.start, middle, end)
+  }
+}

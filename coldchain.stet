@@ -11,8 +11,8 @@ must be proved
 must only panic explicitly
 
 import ./key as keys { keyed_hash }
-import ./report as reports { is_allowed, lists_the_others, report_on }
-import ./sensor as one_sensor { adds_up }
+import ./report as reports { is_allowed, is_report_on, lists_the_others, report_on }
+import ./sensor as one_sensor
 import ./tags { reading_message, reading_tag, seal_message, seal_tag, trip_tag }
 import ./terms as paperwork { refusal }
 
@@ -320,10 +320,10 @@ pub fn inspect(key: Key, trip: Str, log: [Entry], seal: Seal?, terms: Terms) -> 
     }
   }
 
-  // Each sensor of the terms has a report, whose totals add up to the period.
+  // Each sensor of the terms has the figures that its good readings give.
   claim if succeeds {
     result.sensors.size == terms.sensors.size and every i, own in terms.sensors {
-      result.sensors[i].sensor == own.sensor and adds_up(result.sensors[i], terms.start, terms.end)
+      is_report_on(result.sensors[i], terms, own, good_part(log, result.verdict))
     }
   }
 

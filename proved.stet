@@ -9,6 +9,8 @@ import ./coldchain {
   is_seal_of, resume, tag_before, verify,
 }
 import ./key as keys { keyed_hash }
+import ./report as reports { readings_of }
+import ./sensor { in_range_has_reading, is_in_stretch }
 import ./tags {
   Tag, reading_message, seal_message, trip_message, trip_message_omits_nothing, trip_tag,
 }
@@ -371,6 +373,54 @@ pub proof fn only_good_readings_count(
       and inspect(key, trip, other_log, other_seal, terms) returns other
       and good_part(log, report.verdict) == good_part(other_log, other.verdict) {
     report.sensors == other.sensors and report.not_in_terms == other.not_in_terms
+  }
+}
+
+// The in-range total is the time that's in no stretch. For any such instant, the log has a good
+// reading from that sensor that's recent enough. That one is within the limits, and so is every
+// other good one from its time up to the instant.
+pub proof fn time_in_range_is_vouched_for(
+  key: Key,
+  trip: Str,
+  log: [Entry],
+  seal: Seal?,
+  terms: Terms,
+  which: Size,
+  instant: Moment,
+) {
+  require which < terms.sensors.size, terms.start <= instant < terms.end
+
+  spec own = terms.sensors[which]
+
+  claim if inspect(key, trip, log, seal, terms) returns report
+      and not is_in_stretch(report.sensors[which].stretches, instant) {
+    any at, entry in log {
+      report.verdict.status(at) == :good
+        and entry.reading.sensor == own.sensor
+        and 0s <= instant - entry.reading.time < terms.reach
+        and every other_at, other in log {
+          if report.verdict.status(other_at) == :good
+              and other.reading.sensor == own.sensor
+              and entry.reading.time <= other.reading.time <= instant {
+            own.lowest <= other.reading.millidegrees <= own.highest
+          }
+        }
+    }
+  }
+
+  if inspect(key, trip, log, seal, terms) returns report
+      and not is_in_stretch(report.sensors[which].stretches, instant) {
+    good = good_part(log, report.verdict)
+    readings = readings_of(good, own.sensor)
+    prove every at, entry in log {
+      if at < good.size and entry.reading.sensor == own.sensor { readings.has(entry.reading) }
+    }
+
+    prove every it in readings {
+      it.sensor == own.sensor and any at in 0..good.size { log[at].reading == it }
+    }
+
+    in_range_has_reading(report.sensors[which], readings, terms, own, instant)
   }
 }
 

@@ -1,6 +1,6 @@
 // Judges a load by the good part of its log. This module never sees the key.
 import ./coldchain { Entry, Verdict }
-import ./sensor as one_sensor { SensorReport, Totals, adds_up, judge }
+import ./sensor as one_sensor { SensorReport, Totals, adds_up, is_true_to, judge }
 import ./tags { Reading }
 import ./terms as paperwork { Allowances, SensorTerms, Terms, are_distinct }
 
@@ -35,17 +35,16 @@ fn survey(terms: Terms, good: [Entry]) -> (List<SensorReport>, List<u64>) {
   proved require terms.start < terms.end and are_distinct(terms.sensors)
 
   claim result.0.size == terms.sensors.size
-  claim every i, own in terms.sensors {
-    result.0[i].sensor == own.sensor and adds_up(result.0[i], terms.start, terms.end)
-  }
+  claim every i, own in terms.sensors { is_report_on(result.0[i], terms, own, good) }
 
   claim lists_the_others(result.1, terms, good)
 
   var unjudged = readings_by_sensor(good), sensors = List<SensorReport>()
   for done, own in terms.sensors {
     invariant sensors.size == done
-    invariant every i in 0..done {
-      sensors[i].sensor == terms.sensors[i].sensor and adds_up(sensors[i], terms.start, terms.end)
+    invariant every i in 0..done { is_report_on(sensors[i], terms, terms.sensors[i], good) }
+    invariant every i in done..terms.sensors.size {
+      (unjudged.get(terms.sensors[i].sensor) else []) == readings_of(good, terms.sensors[i].sensor)
     }
 
     invariant every sensor: u64 {
@@ -61,10 +60,14 @@ fn survey(terms: Terms, good: [Entry]) -> (List<SensorReport>, List<u64>) {
 
 fn readings_by_sensor(entries: [Entry]) -> Map<u64, List<Reading>> {
   claim every sensor: u64 { result.has(sensor) == has_read(entries, sensor) }
+  claim every sensor: u64 { (result.get(sensor) else []) == readings_of(entries, sensor) }
 
   var readings = Map<u64, List<Reading>>()
   for done, entry in entries {
     invariant every sensor: u64 { readings.has(sensor) == has_read(entries[..done], sensor) }
+    invariant every sensor: u64 {
+      (readings.get(sensor) else []) == readings_of(entries[..done], sensor)
+    }
 
     readings.get_or_insert(entry.reading.sensor, []).push(entry.reading)
   }
@@ -95,6 +98,22 @@ fn reasons_to_fail(terms: Terms, verdict: Verdict, sensors: [SensorReport]) -> L
 }
 
 // The claims are written in terms of these definitions, which are never compiled.
+
+// Whether a sensor's figures add up, and are those that its own entries give.
+pub spec fn is_report_on(
+  report: SensorReport,
+  terms: Terms,
+  own: SensorTerms,
+  entries: [Entry],
+) -> Bool {
+  report.sensor == own.sensor
+    and adds_up(report, terms.start, terms.end)
+    and is_true_to(report, readings_of(entries, own.sensor), terms, own)
+}
+
+pub spec fn readings_of(entries: [Entry], sensor: u64) -> [Reading] {
+  entries.filter(entry => entry.reading.sensor == sensor).map(entry => entry.reading)
+}
 
 pub spec fn is_allowed(totals: Totals, allowances: Allowances) -> Bool {
   totals.too_cold <= allowances.too_cold

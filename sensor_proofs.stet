@@ -168,3 +168,24 @@ proof fn piece_follows(
     parts_join(readings, reach, last.start, middle, end)
   }
 }
+
+// What it means that an instant of the period is in no stretch.
+pub proof fn in_range_has_reading(
+  report: SensorReport,
+  readings: [Reading],
+  terms: Terms,
+  own: SensorTerms,
+  instant: Moment,
+) {
+  require is_true_to(report, readings, terms, own)
+  require terms.start <= instant < terms.end, not is_in_stretch(report.stretches, instant)
+
+  claim any it in readings {
+    0s <= instant - it.time < terms.reach and every other in readings {
+      if it.time <= other.time <= instant { own.lowest <= other.millidegrees <= own.highest }
+    }
+  }
+
+  // Naming the instant's condition keeps the search short.
+  prove condition_at(readings, terms.reach, own, instant) == :in_range
+}

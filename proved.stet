@@ -412,10 +412,6 @@ pub proof fn time_in_range_is_vouched_for(
       and not is_in_stretch(report.sensors[which].stretches, instant) {
     good = good_part(log, report.verdict)
     readings = readings_of(good, own.sensor)
-    prove every at, entry in log {
-      if at < good.size and entry.reading.sensor == own.sensor { readings.has(entry.reading) }
-    }
-
     prove every it in readings {
       it.sensor == own.sensor and any at in 0..good.size { log[at].reading == it }
     }

@@ -84,10 +84,6 @@ fn reasons_to_fail(terms: Terms, verdict: Verdict, sensors: [SensorReport]) -> L
 
   var reasons: List<Reason> = if verdict.is_clean() { [] } else { [:log_not_clean] }
   for done, own in terms.sensors {
-    invariant reasons.is_empty()
-      == (verdict.is_clean()
-        and every i in 0..done { is_allowed(sensors[i].totals, terms.sensors[i].allowances) })
-
     totals = sensors[done].totals
     if totals.too_cold > own.allowances.too_cold { reasons.push(:too_cold(own.sensor)) }
     if totals.too_warm > own.allowances.too_warm { reasons.push(:too_warm(own.sensor)) }

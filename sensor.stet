@@ -39,21 +39,21 @@ pub fn judge(terms: Terms, own: SensorTerms, take readings: List<Reading>) -> Se
   readings.sort_by_int(reading => reading.time.micros())
   samples = samples_of(readings)
   spec given = old readings
-  prove summarize(samples, given)
 
   totals = Totals { in_range: 0s, too_cold: 0s, too_warm: 0s, silent: 0s }
   var report = SensorReport { sensor: own.sensor, totals, extremes: none, stretches: [] }
   var counted_to = terms.start
   for i, sample in samples {
-    invariant report.sensor == own.sensor and adds_up(report, terms.start, counted_to)
-    invariant terms.start <= counted_to <= terms.end
-    invariant i == samples.size or counted_to <= max(samples[i].time, terms.start)
-    invariant every k in 0..i {
-      cover_end(samples, k, terms) <= max(samples[k].time, counted_to)
-    }
+    // The report is right about the period up to `counted_to`.
+    invariant report.sensor == own.sensor
+      and adds_up(report, terms.start, counted_to)
+      and follows(report.stretches, given, terms.reach, own, terms.start, counted_to)
+      and are_extremes(report.extremes, given, terms.reach, terms.start, counted_to)
 
-    invariant follows(report.stretches, given, terms.reach, own, terms.start, counted_to)
-    invariant are_extremes(report.extremes, given, terms.reach, terms.start, counted_to)
+    // The earlier samples have run out by then, and this one hasn't begun to count.
+    invariant (every k in 0..i {
+      cover_end(samples, k, terms) <= max(samples[k].time, counted_to)
+    }) and (i == samples.size or counted_to <= max(samples[i].time, terms.start))
 
     next = samples.get(i + 1)?.time else terms.end
     start = max(sample.time, terms.start)
@@ -63,46 +63,15 @@ pub fn judge(terms: Terms, own: SensorTerms, take readings: List<Reading>) -> Se
     proof gap_is_silent(samples, given, terms, i, counted_to, start)
     proof sample_covers(samples, given, terms, i, start, end)
     proof extremes_join(report.extremes, none, given, terms.reach, terms.start, counted_to, start)
-    proof extremes_join(
-      report.extremes, sample.extremes, given, terms.reach, terms.start, start, end,
-    )
 
-    spec before = report.stretches
-    if counted_to < start {
-      report.count(counted_to, start, :silent)
-      proof piece_follows(
-        before, report.stretches, given, terms.reach, own, terms.start, counted_to, start, :silent,
-      )
-    }
-
-    spec between = report.stretches
+    if counted_to < start { report.count(counted_to, start, :silent) }
     report.count(start, end, problem_with(sample.extremes, own))
-    proof piece_follows(
-      between,
-      report.stretches,
-      given,
-      terms.reach,
-      own,
-      terms.start,
-      start,
-      end,
-      problem_with(sample.extremes, own),
-    )
     report.extremes = widened(report.extremes else sample.extremes, sample.extremes)
     counted_to = end
   }
 
   proof gap_is_silent(samples, given, terms, samples.size, counted_to, terms.end)
-  proof extremes_join(report.extremes, none, given, terms.reach, terms.start, counted_to, terms.end)
-  spec before = report.stretches
-  if counted_to < terms.end {
-    report.count(counted_to, terms.end, :silent)
-    proof piece_follows(
-      before, report.stretches, given, terms.reach, own, terms.start, counted_to, terms.end,
-      :silent,
-    )
-  }
-
+  if counted_to < terms.end { report.count(counted_to, terms.end, :silent) }
   report
 }
 
@@ -115,11 +84,7 @@ fn samples_of(readings: [Reading]) -> List<Sample> {
   claim summarize(result, readings)
 
   var samples = List<Sample>()
-  for done, reading in readings {
-    invariant summarize(samples, readings[..done])
-
-    invariant every sample in samples { done > 0 and sample.time <= readings[done - 1].time }
-
+  for reading in readings {
     extremes = Extremes { lowest: reading.millidegrees, highest: reading.millidegrees }
     if edit samples.last() is some(last) and last.time == reading.time {
       last.extremes = widened(last.extremes, extremes)

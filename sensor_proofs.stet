@@ -64,12 +64,6 @@ proof fn gap_is_silent(
 
   claim are_extremes(none, readings, terms.reach, start, end)
   claim every own: SensorTerms { is_right(:silent, readings, terms.reach, own, start, end) }
-
-  prove every instant: Moment {
-    every it in readings {
-      if start <= instant < end { not covers(it, readings, terms.reach, instant) }
-    }
-  }
 }
 
 // Until a sample runs out, the readings that cover the time are just those that it was made of.
@@ -88,42 +82,9 @@ proof fn sample_covers(
   claim every own: SensorTerms {
     is_right(problem_with(samples[at].extremes, own), readings, terms.reach, own, start, end)
   }
-
-  prove every instant: Moment {
-    every it in readings {
-      if start <= instant < end {
-        covers(it, readings, terms.reach, instant) == (it.time == samples[at].time)
-      }
-    }
-  }
-
-  prove every it in readings {
-    covers_part(it, readings, terms.reach, start, end) == (it.time == samples[at].time)
-  }
-
-  prove every it in readings {
-    if it.time == samples[at].time {
-      samples[at].extremes.lowest <= it.millidegrees <= samples[at].extremes.highest
-    }
-  }
 }
 
-proof fn parts_join(
-  readings: [Reading],
-  reach: Duration,
-  start: Moment,
-  middle: Moment,
-  end: Moment,
-) {
-  require start <= middle <= end
-
-  claim every it in readings {
-    covers_part(it, readings, reach, start, end)
-      == (covers_part(it, readings, reach, start, middle)
-        or covers_part(it, readings, reach, middle, end))
-  }
-}
-
+// The extremes of two pieces that touch give those of the whole.
 proof fn extremes_join(
   first: Extremes?,
   second: Extremes?,
@@ -142,10 +103,9 @@ proof fn extremes_join(
   } else {
     are_extremes(first, readings, reach, start, end)
   }
-
-  parts_join(readings, reach, start, middle, end)
 }
 
+// Counting a piece that's right keeps the stretches right.
 proof fn piece_follows(
   before: [Stretch],
   after: [Stretch],
@@ -157,16 +117,15 @@ proof fn piece_follows(
   end: Moment,
   problem: Problem?,
 ) {
+  about is_extended(before, after, middle, end, problem),
+    follows(before, readings, reach, own, start, middle)
+
   require middle < end, every stretch in before { stretch.start < stretch.end }
   require follows(before, readings, reach, own, start, middle)
   require is_right(problem, readings, reach, own, middle, end)
   require is_extended(before, after, middle, end, problem)
 
   claim follows(after, readings, reach, own, start, end)
-
-  if before.last() is some(last) and last.end == middle {
-    parts_join(readings, reach, last.start, middle, end)
-  }
 }
 
 // What it means that an instant of the period is in no stretch.

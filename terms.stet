@@ -81,7 +81,6 @@ pub fn refusal(terms: Terms) -> BadTerms? {
 fn first_repeat(sensors: [SensorTerms]) -> u64? {
   var named = Set<u64>()
   for done, own in sensors {
-    invariant are_distinct(sensors[..done])
     invariant every sensor: u64 {
       named.has(sensor) == any i in 0..done { sensors[i].sensor == sensor }
     }

@@ -62,7 +62,6 @@ pub fn judge(terms: Terms, own: SensorTerms, take readings: List<Reading>) -> Se
 
     proof gap_is_silent(samples, given, terms, i, counted_to, start)
     proof sample_covers(samples, given, terms, i, start, end)
-    proof extremes_join(report.extremes, none, given, terms.reach, terms.start, counted_to, start)
 
     if counted_to < start { report.count(counted_to, start, :silent) }
     report.count(start, end, problem_with(sample.extremes, own))

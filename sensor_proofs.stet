@@ -84,27 +84,6 @@ proof fn sample_covers(
   }
 }
 
-// The extremes of two pieces that touch give those of the whole.
-proof fn extremes_join(
-  first: Extremes?,
-  second: Extremes?,
-  readings: [Reading],
-  reach: Duration,
-  start: Moment,
-  middle: Moment,
-  end: Moment,
-) {
-  require start <= middle <= end
-  require are_extremes(first, readings, reach, start, middle)
-  require are_extremes(second, readings, reach, middle, end)
-
-  claim if second is some(found) {
-    are_extremes(widened(first else found, found), readings, reach, start, end)
-  } else {
-    are_extremes(first, readings, reach, start, end)
-  }
-}
-
 // Counting a piece that's right keeps the stretches right.
 proof fn piece_follows(
   before: [Stretch],

@@ -153,8 +153,17 @@ For every key, trip name, log and seal:
 - Asking for checkpoints changes no tag or seal.
 - With an open trip's checkpoint, and a log that's whole or lacks only its last entry, `resume` gives any missing entry and a logger that's the same as the one that was lost.
 - With an ended trip's checkpoint, `resume` gives that trip's seal and no logger, whatever the log holds.
-- Making a key, logging, resuming and verifying never panic, unless a trip has more than 2^56 readings, which is checked at run time. Logging, resuming and verifying always finish.
+- Making a key, logging, resuming, verifying and inspecting never panic, unless a trip has more than 2^56 readings, which is checked at run time. Logging, resuming, verifying and inspecting always finish.
 - A key is refused exactly when it isn't 16 bytes long, and the failure holds only its size.
+
+And for all terms too:
+- `inspect` fails exactly when the terms have a fault, with the first kind that applies, and any sensor that it names has that fault. Otherwise its report has `verify`'s verdict.
+- A load passes exactly when its log is clean and no sensor is over an allowance. Which reasons are given when it fails, and their order, is only tested.
+- A reading that isn't good has no effect on any total, stretch, temperature or list of sensors.
+- Each sensor's four totals add up to exactly the period. Its stretches are in order and inside the period, never overlap, never touch one of their own kind, and those of each kind add up to that kind's total.
+- Each microsecond of the period is in a stretch of the kind that "How time is counted" gives it, or in none if it's in range. So no time is counted as in range unless a good reading within the limits covers it.
+- A sensor's lowest and highest, and a stretch's temperature, are those of the good readings that cover any of the period, or of that stretch.
+- `not_in_terms` has just the other sensors with good readings, once each and lowest first.
 
 These are proved **unless a tag was forged,** which means that an entry holds the right hash of bytes that the logger tagged for none of the trip's readings, or a seal that of bytes other than those that it sealed:
 - A reading that was changed or added is never marked good, and the reported position is never later than it.
@@ -171,7 +180,7 @@ These are proved **unless one of those two happened.** Here a tag only counts as
 - The reported position is exactly that of the first entry that was changed or added, even if only its tag was.
 - Any seal but the one that the logger made is reported as bad.
 
-proved.stet has the laws that span the logger and the verifier.
+proved.stet has the laws that span the logger and the verifier, and two about inspections.
 
 ### Where the proofs stop
 - They assume that SipHash's tags are too hard to forge or to make collide without the key, and that Stet's `siphash` keeps its own claim.
@@ -180,7 +189,7 @@ proved.stet has the laws that span the logger and the verifier.
 - They say nothing of running out of memory, of timing, or of reading the key out of the process's memory.
 
 ## What the compiler refuses
-A program doesn't compile if it prints, logs, encodes or compares a Key, prints, logs, encodes or copies a Logger, uses a Logger after sealing it, or sets a field of a Logger, a Verdict or a Report. `trace` hides a key's bytes. test/misuse.sh tries each of those. Making a key, logging, resuming and verifying can't print or save anything themselves.
+A program doesn't compile if it prints, logs, encodes or compares a Key, prints, logs, encodes or copies a Logger, uses a Logger after sealing it, or sets a field of a Logger, a Verdict or a Report. `trace` hides a key's bytes. test/misuse.sh tries each of those. Making a key, logging, resuming, verifying and inspecting can't print or save anything themselves.
 
 Only key.stet can read a key's bytes, and it passes them to SipHash and nowhere else. No proof rules out a new function that gives them away, or that seals a logger in mid-trip. So test/interface.sh fails when key.stet or the package's interface gains a declaration, a case or a field, even a private one, until someone has looked at it and added it there. test/interface_catches.sh tries that with private fields.
 
@@ -190,4 +199,7 @@ Only key.stet can read a key's bytes, and it passes them to SipHash and nowhere 
 - That random edits, removals, repeats, swaps, cuts and splices from another trip get the same verdict as a comparison with the original log.
 - That a host which follows the steps for a restart ends an untouched trip clean, wherever and however often the power fails, and that no mix of power cuts, restarts and edits makes a wrong log clean or reopens an ended trip.
 - That a checkpoint is refused under another key, reads back from JSON and from bytes, fits in 64 bytes, and in mid-trip holds no other number that makes a seal, nor either half of the key.
+- That a failed load gets every reason, in order, and that whole reports match those of a slow model that asks about each microsecond in turn.
+- Which sensor a refusal names when several have the same fault.
+- That ten million readings are inspected in under a minute, which test/large.stet times.
 - That the message for a refused key doesn't show it, and that the demo's log survives being stored as JSON.

@@ -16,9 +16,12 @@ None.
 10. If the host follows README.md's steps and nobody edits anything, a trip whose start reached the safe place ends clean, wherever and however often the power fails, with each recorded reading once and in order.
 11. With those steps, no mix of power cuts, restarts and edits gives a clean log that differs from what was recorded, or reopens an ended trip.
 12. Nothing that's kept in mid-trip can be used as a seal, or shows the key.
-13. A load never passes unless its log is clean, and a reading that isn't good has no effect on any total, stretch, temperature or list of sensors.
-14. Each sensor's four totals add up to exactly the period. Its stretches never overlap, and those of each kind add up to that kind's total.
+13. A load never passes unless its log is clean, and a reading that isn't good has no effect on the period, or on any total, stretch, temperature or list of sensors.
+14. Each sensor's four totals add up to exactly the period, or are all zero if there's none. Its stretches never overlap, and those of each kind add up to that kind's total.
 15. No time is counted as in range unless a good reading within the limits covers it.
+16. Terms that give both times are judged over just that period, whatever the log holds. Only they can be refused for their period.
+17. A period that's found gives the same report as if the terms had given it.
+18. A load with no period never passes.
 
 ## Other rules
 - A trip survives a restart only if its host has a safe place. A host with none starts a new trip.
@@ -32,7 +35,10 @@ None.
 - The wrong key or trip name looks like tampering: the first reading is bad, and so is the seal.
 - A reading that's removed from the middle gives both a bad position and a truncated ending.
 - A reading's status depends only on the tags up to it, and not on the seal. So a log whose seal is bad, missing or for another last tag isn't clean, but its readings can all be good.
+- Only good readings can supply a time that the terms leave out. So an edited log's period comes from the readings before its first bad tag, and under the wrong key none can be found.
+- A period that's found never ends past the last time that a reading can have, so a reading at that very time covers none of it.
+- A report gives its period, but not whether that was given or found.
 - If several sensors give the same reason to refuse an inspection's terms, the refusal names the one that's met first, reading the terms from the top. For a sensor that's named twice, that's at its second mention.
 - A sensor that isn't in the terms is listed even if all its good readings are outside the period.
 - When a sensor's readings with the same time are both too cold and too warm, the warm one counts toward the sensor's highest, but toward no warm stretch or total.
-- Inspecting ten million readings, from ten sensors or a thousand, takes seconds and not minutes.
+- Inspecting ten million readings, from ten sensors or a thousand, takes seconds and not minutes, whether the period is given or found.

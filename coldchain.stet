@@ -11,6 +11,7 @@ must be proved
 must only panic explicitly
 
 import ./key as keys { keyed_hash }
+import ./period as periods
 import ./report as reports { is_allowed, is_report_on, lists_the_others, report_on }
 import ./sensor as one_sensor
 import ./tags { reading_message, reading_tag, seal_message, seal_tag, trip_tag }
@@ -27,6 +28,7 @@ pub type Allowances = paperwork.Allowances
 pub type BadTerms = paperwork.BadTerms
 
 pub type Report = reports.Report
+pub type Period = periods.Period
 pub type Reason = reports.Reason
 pub type SensorReport = one_sensor.SensorReport
 pub type Totals = one_sensor.Totals
@@ -320,15 +322,25 @@ pub fn inspect(key: Key, trip: Str, log: [Entry], seal: Seal?, terms: Terms) -> 
     }
   }
 
+  claim if succeeds {
+    result.period.start == terms.start and result.period.end == terms.end
+  }
+
   // Each sensor of the terms has the figures that its good readings give.
   claim if succeeds {
     result.sensors.size == terms.sensors.size and every i, own in terms.sensors {
-      is_report_on(result.sensors[i], terms, own, good_part(log, result.verdict))
+      is_report_on(
+        result.sensors[i],
+        result.period,
+        terms.reach,
+        own,
+        good_part(log, result.verdict),
+      )
     }
   }
 
   claim if succeeds {
-    lists_the_others(result.not_in_terms, terms, good_part(log, result.verdict))
+    lists_the_others(result.not_in_terms, terms.sensors, good_part(log, result.verdict))
   }
 
   // The load passes exactly when the log is clean and no sensor is over an allowance.

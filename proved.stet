@@ -416,7 +416,7 @@ pub proof fn time_in_range_is_vouched_for(
       it.sensor == own.sensor and any at in 0..good.size { log[at].reading == it }
     }
 
-    in_range_has_reading(report.sensors[which], readings, terms, own, instant)
+    in_range_has_reading(report.sensors[which], readings, report.period, terms.reach, own, instant)
   }
 }
 

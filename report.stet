@@ -1,5 +1,6 @@
 // Judges a load by the good part of its log. This module never sees the key.
 import ./coldchain { Entry, Verdict }
+import ./period as periods { Period }
 import ./sensor as one_sensor { SensorReport, Totals, adds_up, is_true_to, judge }
 import ./tags { Reading }
 import ./terms as paperwork { Allowances, SensorTerms, Terms, are_distinct }
@@ -7,6 +8,8 @@ import ./terms as paperwork { Allowances, SensorTerms, Terms, are_distinct }
 // What `inspect` found.
 pub type Report {
   pub readonly verdict: Verdict,
+  // The period that was judged.
+  pub readonly period: Period,
   // In the terms' order.
   pub readonly sensors: List<SensorReport>,
   // The sensors that have good readings but aren't in the terms, lowest number first.
@@ -25,34 +28,39 @@ pub fn Report.passes(self) -> Bool { @reasons.is_empty() }
 pub fn report_on(terms: Terms, verdict: Verdict, good: [Entry]) -> Report {
   proved require terms.start < terms.end and are_distinct(terms.sensors)
 
-  (sensors, not_in_terms) = survey(terms, good)
+  period = Period { start: terms.start, end: terms.end }
+  (sensors, not_in_terms) = survey(period, terms.reach, terms.sensors, good)
   reasons = reasons_to_fail(terms, verdict, sensors)
-  Report { verdict, sensors, not_in_terms, reasons }
+  Report { verdict, period, sensors, not_in_terms, reasons }
 }
 
 // Returns a report on each sensor that's in the terms, and the numbers of the others.
-fn survey(terms: Terms, good: [Entry]) -> (List<SensorReport>, List<u64>) {
-  proved require terms.start < terms.end and are_distinct(terms.sensors)
+fn survey(
+  period: Period,
+  reach: Duration,
+  named: [SensorTerms],
+  good: [Entry],
+) -> (List<SensorReport>, List<u64>) {
+  proved require are_distinct(named)
 
-  claim result.0.size == terms.sensors.size
-  claim every i, own in terms.sensors { is_report_on(result.0[i], terms, own, good) }
+  claim result.0.size == named.size
+  claim every i, own in named { is_report_on(result.0[i], period, reach, own, good) }
 
-  claim lists_the_others(result.1, terms, good)
+  claim lists_the_others(result.1, named, good)
 
   var unjudged = readings_by_sensor(good), sensors = List<SensorReport>()
-  for done, own in terms.sensors {
+  for done, own in named {
     invariant sensors.size == done
-    invariant every i in 0..done { is_report_on(sensors[i], terms, terms.sensors[i], good) }
-    invariant every i in done..terms.sensors.size {
-      (unjudged.get(terms.sensors[i].sensor) else []) == readings_of(good, terms.sensors[i].sensor)
+    invariant every i in 0..done { is_report_on(sensors[i], period, reach, named[i], good) }
+    invariant every i in done..named.size {
+      (unjudged.get(named[i].sensor) else []) == readings_of(good, named[i].sensor)
     }
 
     invariant every sensor: u64 {
-      unjudged.has(sensor)
-        == (has_read(good, sensor) and not is_named(terms.sensors[..done], sensor))
+      unjudged.has(sensor) == (has_read(good, sensor) and not is_named(named[..done], sensor))
     }
 
-    sensors.push(judge(terms, own, unjudged.swap_remove(own.sensor) else []))
+    sensors.push(judge(period, reach, own, unjudged.swap_remove(own.sensor) else []))
   }
 
   (sensors, unjudged.keys().sorted())
@@ -98,13 +106,14 @@ fn reasons_to_fail(terms: Terms, verdict: Verdict, sensors: [SensorReport]) -> L
 // Whether a sensor's figures add up, and are those that its own entries give.
 pub spec fn is_report_on(
   report: SensorReport,
-  terms: Terms,
+  period: Period,
+  reach: Duration,
   own: SensorTerms,
   entries: [Entry],
 ) -> Bool {
   report.sensor == own.sensor
-    and adds_up(report, terms.start, terms.end)
-    and is_true_to(report, readings_of(entries, own.sensor), terms, own)
+    and adds_up(report, period.start, period.end)
+    and is_true_to(report, readings_of(entries, own.sensor), period, reach, own)
 }
 
 pub spec fn readings_of(entries: [Entry], sensor: u64) -> [Reading] {
@@ -118,9 +127,9 @@ pub spec fn is_allowed(totals: Totals, allowances: Allowances) -> Bool {
 }
 
 // Whether `others` is the sensors that have entries but aren't in the terms, lowest first.
-pub spec fn lists_the_others(others: [u64], terms: Terms, entries: [Entry]) -> Bool {
+pub spec fn lists_the_others(others: [u64], named: [SensorTerms], entries: [Entry]) -> Bool {
   every i in 1..others.size { others[i - 1] < others[i] } and every sensor: u64 {
-    others.has(sensor) == (has_read(entries, sensor) and not is_named(terms.sensors, sensor))
+    others.has(sensor) == (has_read(entries, sensor) and not is_named(named, sensor))
   }
 }
 

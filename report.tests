@@ -48,6 +48,10 @@ test "a load passes if it's too warm for just its allowance" {
   expect report.verdict.is_clean() and report.passes() and report.reasons.is_empty()
 }
 
+test "a report gives the period that it judged" {
+  expect inspected(each(six_readings(), [])).period == Period { start: at(8, 0), end: at(9, 0) }
+}
+
 test "a load fails if it's too warm for longer, by however little" {
   var readings = six_readings()
   readings[4].millidegrees = 8_001

@@ -2,8 +2,9 @@
 
 part sensor_proofs
 
+import ./period as periods { Period }
 import ./tags { Reading }
-import ./terms as paperwork { SensorTerms, Terms }
+import ./terms as paperwork { SensorTerms }
 
 pub data SensorReport {
   sensor: u64,
@@ -29,12 +30,15 @@ pub type Problem = too_cold(i32) | too_warm(i32) | silent
 data Sample { time: Moment, extremes: Extremes }
 
 // `readings` are the sensor's good ones, in any order.
-pub fn judge(terms: Terms, own: SensorTerms, take readings: List<Reading>) -> SensorReport {
-  proved require terms.start < terms.end
-
+pub fn judge(
+  period: Period,
+  reach: Duration,
+  own: SensorTerms,
+  take readings: List<Reading>,
+) -> SensorReport {
   claim result.sensor == own.sensor
-  claim adds_up(result, terms.start, terms.end)
-  claim is_true_to(result, old readings, terms, own)
+  claim adds_up(result, period.start, period.end)
+  claim is_true_to(result, old readings, period, reach, own)
 
   readings.sort_by_int(reading => reading.time.micros())
   samples = samples_of(readings)
@@ -42,26 +46,26 @@ pub fn judge(terms: Terms, own: SensorTerms, take readings: List<Reading>) -> Se
 
   totals = Totals { in_range: 0s, too_cold: 0s, too_warm: 0s, silent: 0s }
   var report = SensorReport { sensor: own.sensor, totals, extremes: none, stretches: [] }
-  var counted_to = terms.start
+  var counted_to = period.start
   for i, sample in samples {
     // The report is right about the period up to `counted_to`.
     invariant report.sensor == own.sensor
-      and adds_up(report, terms.start, counted_to)
-      and follows(report.stretches, given, terms.reach, own, terms.start, counted_to)
-      and are_extremes(report.extremes, given, terms.reach, terms.start, counted_to)
+      and adds_up(report, period.start, counted_to)
+      and follows(report.stretches, given, reach, own, period.start, counted_to)
+      and are_extremes(report.extremes, given, reach, period.start, counted_to)
 
     // The earlier samples have run out by then, and this one hasn't begun to count.
     invariant (every k in 0..i {
-      cover_end(samples, k, terms) <= max(samples[k].time, counted_to)
-    }) and (i == samples.size or counted_to <= max(samples[i].time, terms.start))
+      cover_end(samples, k, period, reach) <= max(samples[k].time, counted_to)
+    }) and (i == samples.size or counted_to <= max(samples[i].time, period.start))
 
-    next = samples.get(i + 1)?.time else terms.end
-    start = max(sample.time, terms.start)
-    end = min(min(next, sample.time + terms.reach), terms.end)
+    next = samples.get(i + 1)?.time else period.end
+    start = max(sample.time, period.start)
+    end = min(min(next, sample.time + reach), period.end)
     if start >= end { continue }
 
-    proof gap_is_silent(samples, given, terms, i, counted_to, start)
-    proof sample_covers(samples, given, terms, i, start, end)
+    proof gap_is_silent(samples, given, period, reach, i, counted_to, start)
+    proof sample_covers(samples, given, period, reach, i, start, end)
 
     if counted_to < start { report.count(counted_to, start, :silent) }
     report.count(start, end, problem_with(sample.extremes, own))
@@ -69,8 +73,8 @@ pub fn judge(terms: Terms, own: SensorTerms, take readings: List<Reading>) -> Se
     counted_to = end
   }
 
-  proof gap_is_silent(samples, given, terms, samples.size, counted_to, terms.end)
-  if counted_to < terms.end { report.count(counted_to, terms.end, :silent) }
+  proof gap_is_silent(samples, given, period, reach, samples.size, counted_to, period.end)
+  if counted_to < period.end { report.count(counted_to, period.end, :silent) }
   report
 }
 
@@ -202,11 +206,12 @@ spec fn are_apart(stretches: [Stretch], start: Moment, end: Moment) -> Bool {
 pub spec fn is_true_to(
   report: SensorReport,
   readings: [Reading],
-  terms: Terms,
+  period: Period,
+  reach: Duration,
   own: SensorTerms,
 ) -> Bool {
-  follows(report.stretches, readings, terms.reach, own, terms.start, terms.end)
-    and are_extremes(report.extremes, readings, terms.reach, terms.start, terms.end)
+  follows(report.stretches, readings, reach, own, period.start, period.end)
+    and are_extremes(report.extremes, readings, reach, period.start, period.end)
 }
 
 // Whether each stretch is right, and every other instant from `start` to `end` is in range.

@@ -1,9 +1,10 @@
-import ./samples { at, chilled, reading_at, sample_terms, stretch, totals_of }
+import ./samples { at, chilled, reading_at, stretch, totals_of }
 
 // Each reading is given by its minutes past 08:00, and its temperature.
 fn judged(readings: [(Int, i32)]) -> SensorReport {
   judge(
-    sample_terms(),
+    Period { start: at(8, 0), end: at(9, 0) },
+    15m,
     chilled(1),
     readings.map(((minute, degrees)) => reading_at(at(8, minute), degrees)),
   )
@@ -67,12 +68,12 @@ test "a warm reading that ties with a cold one counts toward the highest, but no
 test "time is exact over the longest period, with the longest reach" {
   first = Moment.checked_from_micros(-(1 << 59)) else panic("it's the first Moment")
   last = Moment.checked_from_micros(1 << 59) else panic("it's the last Moment")
-  terms = Terms { ..sample_terms(), start: first, end: last, reach: last - first }
-  expect judge(terms, chilled(1), []).totals.silent.micros() == 1 << 60
+  (period, reach) = (Period { start: first, end: last }, last - first)
+  expect judge(period, reach, chilled(1), []).totals.silent.micros() == 1 << 60
 
   (coldest, warmest) = (i32.min_value(), i32.max_value())
   readings = [reading_at(last, 4_000), reading_at(last - 1us, warmest), reading_at(first, coldest)]
-  report = judge(terms, chilled(1), readings)
+  report = judge(period, reach, chilled(1), readings)
   expect report.totals.too_cold.micros() == (1 << 60) - 1 and report.totals.too_warm == 1us
   expect report.stretches == [
     Stretch { start: first, end: last - 1us, problem: :too_cold(coldest) },

@@ -23,11 +23,11 @@ spec fn summarize(samples: [Sample], readings: [Reading]) -> Bool {
 }
 
 // When a sample stops covering, or the period's end if that's sooner.
-spec fn cover_end(samples: [Sample], at: Int, terms: Terms) -> Moment {
+spec fn cover_end(samples: [Sample], at: Int, period: Period, reach: Duration) -> Moment {
   require 0 <= at < samples.size
 
-  next = if at + 1 < samples.size { samples[at + 1].time } else { terms.end }
-  min(min(next, samples[at].time + terms.reach), terms.end)
+  next = if at + 1 < samples.size { samples[at + 1].time } else { period.end }
+  min(min(next, samples[at].time + reach), period.end)
 }
 
 // Whether `after` is `before` with one more piece of the period counted.
@@ -53,34 +53,39 @@ spec fn is_extended(
 proof fn gap_is_silent(
   samples: [Sample],
   readings: [Reading],
-  terms: Terms,
+  period: Period,
+  reach: Duration,
   at: Int,
   start: Moment,
   end: Moment,
 ) {
-  require summarize(samples, readings), 0 <= at <= samples.size, end <= terms.end
-  require every k in 0..at { cover_end(samples, k, terms) <= max(samples[k].time, start) }
+  require summarize(samples, readings), 0 <= at <= samples.size, end <= period.end
+  require every k in 0..at {
+    cover_end(samples, k, period, reach) <= max(samples[k].time, start)
+  }
+
   require at == samples.size or end <= max(samples[at].time, start)
 
-  claim are_extremes(none, readings, terms.reach, start, end)
-  claim every own: SensorTerms { is_right(:silent, readings, terms.reach, own, start, end) }
+  claim are_extremes(none, readings, reach, start, end)
+  claim every own: SensorTerms { is_right(:silent, readings, reach, own, start, end) }
 }
 
 // Until a sample runs out, the readings that cover the time are just those that it was made of.
 proof fn sample_covers(
   samples: [Sample],
   readings: [Reading],
-  terms: Terms,
+  period: Period,
+  reach: Duration,
   at: Int,
   start: Moment,
   end: Moment,
 ) {
   require summarize(samples, readings), 0 <= at < samples.size
-  require samples[at].time <= start < end <= cover_end(samples, at, terms)
+  require samples[at].time <= start < end <= cover_end(samples, at, period, reach)
 
-  claim are_extremes(samples[at].extremes, readings, terms.reach, start, end)
+  claim are_extremes(samples[at].extremes, readings, reach, start, end)
   claim every own: SensorTerms {
-    is_right(problem_with(samples[at].extremes, own), readings, terms.reach, own, start, end)
+    is_right(problem_with(samples[at].extremes, own), readings, reach, own, start, end)
   }
 }
 
@@ -111,19 +116,20 @@ proof fn piece_follows(
 pub proof fn in_range_has_reading(
   report: SensorReport,
   readings: [Reading],
-  terms: Terms,
+  period: Period,
+  reach: Duration,
   own: SensorTerms,
   instant: Moment,
 ) {
-  require is_true_to(report, readings, terms, own)
-  require terms.start <= instant < terms.end, not is_in_stretch(report.stretches, instant)
+  require is_true_to(report, readings, period, reach, own)
+  require period.start <= instant < period.end, not is_in_stretch(report.stretches, instant)
 
   claim any it in readings {
-    0s <= instant - it.time < terms.reach and every other in readings {
+    0s <= instant - it.time < reach and every other in readings {
       if it.time <= other.time <= instant { own.lowest <= other.millidegrees <= own.highest }
     }
   }
 
   // Naming the instant's condition keeps the search short.
-  prove condition_at(readings, terms.reach, own, instant) == :in_range
+  prove condition_at(readings, reach, own, instant) == :in_range
 }

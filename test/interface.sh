@@ -56,6 +56,7 @@ pub type SensorTerms = paperwork.SensorTerms
 pub type Allowances = paperwork.Allowances
 pub type BadTerms = paperwork.BadTerms
 pub type Report = reports.Report
+pub type Period = periods.Period
 pub type Reason = reports.Reason
 pub type SensorReport = one_sensor.SensorReport
 pub type Totals = one_sensor.Totals
@@ -123,12 +124,16 @@ BadTerms is Shown
 report.stet
 pub type Report {
   pub readonly verdict: Verdict,
+  pub readonly period: Period,
   pub readonly sensors: List<SensorReport>,
   pub readonly not_in_terms: List<u64>,
   pub readonly reasons: List<Reason>,
 }
 pub type Reason = log_not_clean | too_cold(u64) | too_warm(u64) | silent(u64)
 pub fn Report.passes(self) -> Bool
+
+period.stet
+pub data Period { start: Moment, end: Moment } where start < end
 
 sensor.stet
 pub data SensorReport {
@@ -153,6 +158,7 @@ pub type SensorTerms = paperwork.SensorTerms
 pub type Allowances = paperwork.Allowances
 pub type BadTerms = paperwork.BadTerms
 pub type Report = reports.Report
+pub type Period = periods.Period
 pub type Reason = reports.Reason
 pub type SensorReport = one_sensor.SensorReport
 pub type Totals = one_sensor.Totals

@@ -322,8 +322,9 @@ pub fn inspect(key: Key, trip: Str, log: [Entry], seal: Seal?, terms: Terms) -> 
     }
   }
 
-  claim if succeeds {
-    result.period.start == terms.start and result.period.end == terms.end
+  // Terms that give both times are judged over just that period.
+  claim if succeeds and terms.start is some(start) and terms.end is some(end) {
+    result.period is some(period) and period.start == start and period.end == end
   }
 
   // Each sensor of the terms has the figures that its good readings give.
@@ -343,10 +344,12 @@ pub fn inspect(key: Key, trip: Str, log: [Entry], seal: Seal?, terms: Terms) -> 
     lists_the_others(result.not_in_terms, terms.sensors, good_part(log, result.verdict))
   }
 
-  // The load passes exactly when the log is clean and no sensor is over an allowance.
+  // The load passes exactly when the log is clean, there's a period, and no sensor is over an
+  // allowance.
   claim if succeeds {
     result.passes()
       == (result.verdict.is_clean()
+        and result.period is not none
         and every i, own in terms.sensors { is_allowed(result.sensors[i].totals, own.allowances) })
   }
 

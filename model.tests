@@ -1,7 +1,7 @@
 // Compares `inspect` with a slow model, which asks about each microsecond in turn. The model sorts
 // no readings and checks no tags, and shares no code with the package.
 import ./coldchain {
-  Allowances, Extremes, Problem, Reading, Reason, SensorReport, SensorTerms, Stretch, Terms,
+  Allowances, Extremes, Period, Problem, Reading, Reason, SensorReport, SensorTerms, Stretch, Terms,
   inspect,
 }
 import ./samples { reading_at, sample_key, totals_of, write_log }
@@ -26,14 +26,32 @@ fn problem_of(temperatures: [i32], own: SensorTerms) -> Problem? {
   none
 }
 
+fn model_period(good: [Reading], terms: Terms) -> Period? {
+  times = good
+    .filter(reading => terms.sensors.any(own => own.sensor == reading.sensor))
+    .map(reading => reading.time)
+
+  start = try (terms.start else times.min())
+  end = try (terms.end else times.max().map(latest => latest + 1us))
+  if end <= start { return none }
+  Period { start, end }
+}
+
 fn model_sensor(good: [Reading], terms: Terms, own: SensorTerms) -> SensorReport {
+  period = model_period(good, terms) else return SensorReport {
+    sensor: own.sensor,
+    totals: totals_of(),
+    extremes: none,
+    stretches: [],
+  }
+
   readings = good.filter(reading => reading.sensor == own.sensor)
   var totals = totals_of(), stretches = List<Stretch>(), seen = List<i32>()
 
   // The start of the run of instants that are all of the latest one's kind, and their temperatures.
-  var start = terms.start, run = List<i32>()
-  for micros in 0..(terms.end - terms.start).micros() {
-    instant = terms.start + micros * 1us
+  var start = period.start, run = List<i32>()
+  for micros in 0..(period.end - period.start).micros() {
+    instant = period.start + micros * 1us
     temperatures = covering(readings, terms.reach, instant)
     seen.extend(temperatures)
     run.extend(temperatures)
@@ -47,7 +65,7 @@ fn model_sensor(good: [Reading], terms: Terms, own: SensorTerms) -> SensorReport
     }
 
     end = instant + 1us
-    if end == terms.end or kind_of(covering(readings, terms.reach, end), own) != kind {
+    if end == period.end or kind_of(covering(readings, terms.reach, end), own) != kind {
       if problem_of(run, own) is some(problem) { stretches.push(Stretch { start, end, problem }) }
       start = end
       run.clear()
@@ -113,6 +131,7 @@ fn expect_same_as_model(readings: [Reading], terms: Terms, tampering: Tampering)
   good = readings[..same]
 
   report = inspect(sample_key(), "load 4411", log, given, terms)
+  expect report.period == model_period(good, terms)
   expect report.sensors == terms.sensors.map(own => model_sensor(good, terms, own))
 
   numbers: List<u64> = [0, 1, 2, 3]
@@ -123,6 +142,7 @@ fn expect_same_as_model(readings: [Reading], terms: Terms, tampering: Tampering)
 
   var reasons = List<Reason>()
   if log != original or given is none { reasons.push(:log_not_clean) }
+  if model_period(good, terms) is none { reasons.push(:no_period) }
   for i, own in terms.sensors {
     totals = report.sensors[i].totals
     if totals.too_cold > own.allowances.too_cold { reasons.push(:too_cold(own.sensor)) }
@@ -131,6 +151,16 @@ fn expect_same_as_model(readings: [Reading], terms: Terms, tampering: Tampering)
   }
 
   expect report.reasons == reasons and report.passes() == reasons.is_empty()
+}
+
+// The terms as they are, without a start, without an end, and without either.
+fn with_each_time_left_out(terms: Terms) -> List<Terms> {
+  [
+    terms,
+    Terms { ..terms, start: none },
+    Terms { ..terms, end: none },
+    Terms { ..terms, start: none, end: none },
+  ]
 }
 
 test "a report is the model's, whatever the readings, the terms and the tampering" (
@@ -148,7 +178,9 @@ test "a report is the model's, whatever the readings, the terms and the tamperin
   }
 
   terms = Terms { start: moment(start), end: moment(start + length), reach: reach * 1us, sensors }
-  expect_same_as_model(readings.map(drawn => drawn.reading()), terms, tampering)
+  for paperwork in with_each_time_left_out(terms) {
+    expect_same_as_model(readings.map(drawn => drawn.reading()), paperwork, tampering)
+  }
 }
 
 // This meets every tie and edge of three readings, without relying on the draw.
@@ -159,7 +191,8 @@ test "so is the report on any three readings around a short period" {
   }
 
   own = DrawnTerms { sensor: 1, limits: (0, 0), allowed: (1, 1, 1) }.terms()
-  terms = Terms { start: moment(0), end: moment(3), reach: each(1us, 2us, 5us), sensors: [own] }
+  timed = Terms { start: moment(0), end: moment(3), reach: each(1us, 2us, 5us), sensors: [own] }
+  terms = each(with_each_time_left_out(timed))
   for a in choices {
     for b in choices {
       for c in choices { expect_same_as_model([a, b, c], terms, :untouched) }

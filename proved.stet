@@ -388,11 +388,13 @@ pub proof fn time_in_range_is_vouched_for(
   which: Size,
   instant: Moment,
 ) {
-  require which < terms.sensors.size, terms.start <= instant < terms.end
+  require which < terms.sensors.size
 
   spec own = terms.sensors[which]
 
   claim if inspect(key, trip, log, seal, terms) returns report
+      and report.period is some(period)
+      and period.start <= instant < period.end
       and not is_in_stretch(report.sensors[which].stretches, instant) {
     any at, entry in log {
       report.verdict.status(at) == :good
@@ -409,6 +411,8 @@ pub proof fn time_in_range_is_vouched_for(
   }
 
   if inspect(key, trip, log, seal, terms) returns report
+      and report.period is some(period)
+      and period.start <= instant < period.end
       and not is_in_stretch(report.sensors[which].stretches, instant) {
     good = good_part(log, report.verdict)
     readings = readings_of(good, own.sensor)
@@ -416,7 +420,7 @@ pub proof fn time_in_range_is_vouched_for(
       it.sensor == own.sensor and any at in 0..good.size { log[at].reading == it }
     }
 
-    in_range_has_reading(report.sensors[which], readings, report.period, terms.reach, own, instant)
+    in_range_has_reading(report.sensors[which], readings, period, terms.reach, own, instant)
   }
 }
 

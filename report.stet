@@ -1,42 +1,42 @@
 // Judges a load by the good part of its log. This module never sees the key.
 import ./coldchain { Entry, Verdict }
-import ./period as periods { Period }
-import ./sensor as one_sensor { SensorReport, Totals, adds_up, is_true_to, judge }
+import ./period as periods { Period, period_of }
+import ./sensor as one_sensor { SensorReport, Totals, adds_up, blank_report, is_true_to, judge }
 import ./tags { Reading }
 import ./terms as paperwork { Allowances, SensorTerms, Terms, are_distinct }
 
 // What `inspect` found.
 pub type Report {
   pub readonly verdict: Verdict,
-  // The period that was judged.
-  pub readonly period: Period,
+  // The period that was judged, whether it was given or found, or none if there's none to judge.
+  pub readonly period: Period?,
   // In the terms' order.
   pub readonly sensors: List<SensorReport>,
   // The sensors that have good readings but aren't in the terms, lowest number first.
   pub readonly not_in_terms: List<u64>,
-  // Every reason that the load fails: first the log's, and then each sensor's.
+  // Every reason that the load fails: first the log's, then the period's, and then each sensor's.
   pub readonly reasons: List<Reason>,
 }
 
 // The last three name a sensor that's over that allowance.
-pub type Reason = log_not_clean | too_cold(u64) | too_warm(u64) | silent(u64)
+pub type Reason = log_not_clean | no_period | too_cold(u64) | too_warm(u64) | silent(u64)
 
-// Whether the log is clean and no sensor is over an allowance.
+// Whether the log is clean, there's a period, and no sensor is over an allowance.
 pub fn Report.passes(self) -> Bool { @reasons.is_empty() }
 
 // `good` is the entries that the verdict marks good.
 pub fn report_on(terms: Terms, verdict: Verdict, good: [Entry]) -> Report {
-  proved require terms.start < terms.end and are_distinct(terms.sensors)
+  proved require are_distinct(terms.sensors)
 
-  period = Period { start: terms.start, end: terms.end }
+  period = period_of(terms, good)
   (sensors, not_in_terms) = survey(period, terms.reach, terms.sensors, good)
-  reasons = reasons_to_fail(terms, verdict, sensors)
+  reasons = reasons_to_fail(terms.sensors, verdict, period, sensors)
   Report { verdict, period, sensors, not_in_terms, reasons }
 }
 
 // Returns a report on each sensor that's in the terms, and the numbers of the others.
 fn survey(
-  period: Period,
+  period: Period?,
   reach: Duration,
   named: [SensorTerms],
   good: [Entry],
@@ -60,7 +60,11 @@ fn survey(
       unjudged.has(sensor) == (has_read(good, sensor) and not is_named(named[..done], sensor))
     }
 
-    sensors.push(judge(period, reach, own, unjudged.swap_remove(own.sensor) else []))
+    readings = unjudged.swap_remove(own.sensor) else []
+    sensors.push(match period {
+      some(judged) => judge(judged, reach, own, readings)
+      none => blank_report(own.sensor)
+    })
   }
 
   (sensors, unjudged.keys().sorted())
@@ -83,15 +87,22 @@ fn readings_by_sensor(entries: [Entry]) -> Map<u64, List<Reading>> {
   readings
 }
 
-fn reasons_to_fail(terms: Terms, verdict: Verdict, sensors: [SensorReport]) -> List<Reason> {
-  proved require sensors.size == terms.sensors.size
+fn reasons_to_fail(
+  named: [SensorTerms],
+  verdict: Verdict,
+  period: Period?,
+  sensors: [SensorReport],
+) -> List<Reason> {
+  proved require sensors.size == named.size
 
   claim result.is_empty()
     == (verdict.is_clean()
-      and every i, own in terms.sensors { is_allowed(sensors[i].totals, own.allowances) })
+      and period is not none
+      and every i, own in named { is_allowed(sensors[i].totals, own.allowances) })
 
   var reasons: List<Reason> = if verdict.is_clean() { [] } else { [:log_not_clean] }
-  for done, own in terms.sensors {
+  if period is none { reasons.push(:no_period) }
+  for done, own in named {
     totals = sensors[done].totals
     if totals.too_cold > own.allowances.too_cold { reasons.push(:too_cold(own.sensor)) }
     if totals.too_warm > own.allowances.too_warm { reasons.push(:too_warm(own.sensor)) }
@@ -103,17 +114,24 @@ fn reasons_to_fail(terms: Terms, verdict: Verdict, sensors: [SensorReport]) -> L
 
 // The claims are written in terms of these definitions, which are never compiled.
 
-// Whether a sensor's figures add up, and are those that its own entries give.
+// Whether a sensor's figures add up, and are those that its own entries give. With no period,
+// it has none.
 pub spec fn is_report_on(
   report: SensorReport,
-  period: Period,
+  period: Period?,
   reach: Duration,
   own: SensorTerms,
   entries: [Entry],
 ) -> Bool {
   report.sensor == own.sensor
-    and adds_up(report, period.start, period.end)
-    and is_true_to(report, readings_of(entries, own.sensor), period, reach, own)
+    and if period is some(judged) {
+      adds_up(report, judged.start, judged.end)
+        and is_true_to(report, readings_of(entries, own.sensor), judged, reach, own)
+    } else {
+      report.totals == Totals { in_range: 0s, too_cold: 0s, too_warm: 0s, silent: 0s }
+        and report.extremes is none
+        and report.stretches.size == 0
+    }
 }
 
 pub spec fn readings_of(entries: [Entry], sensor: u64) -> [Reading] {

@@ -29,6 +29,12 @@ pub type Problem = too_cold(i32) | too_warm(i32) | silent
 // The readings that have one time, which cover it together.
 data Sample { time: Moment, extremes: Extremes }
 
+// The report on a sensor for which no time has been counted.
+pub fn blank_report(sensor: u64) -> SensorReport {
+  totals = Totals { in_range: 0s, too_cold: 0s, too_warm: 0s, silent: 0s }
+  SensorReport { sensor, totals, extremes: none, stretches: [] }
+}
+
 // `readings` are the sensor's good ones, in any order.
 pub fn judge(
   period: Period,
@@ -44,8 +50,7 @@ pub fn judge(
   samples = samples_of(readings)
   spec given = old readings
 
-  totals = Totals { in_range: 0s, too_cold: 0s, too_warm: 0s, silent: 0s }
-  var report = SensorReport { sensor: own.sensor, totals, extremes: none, stretches: [] }
+  var report = blank_report(own.sensor)
   var counted_to = period.start
   for i, sample in samples {
     // The report is right about the period up to `counted_to`.

@@ -1,9 +1,10 @@
 // What the paperwork asks of a load.
 
-// The period runs from `start` up to but not including `end`.
+// The period runs from `start` up to but not including `end`. The log supplies a time that's left
+// out, which hides a logger that was switched on late or off early.
 pub data Terms {
-  start: Moment,
-  end: Moment,
+  start: Moment? = none,
+  end: Moment? = none,
   // The longest time that one reading can speak for.
   reach: Duration,
   sensors: List<SensorTerms>,
@@ -41,7 +42,7 @@ BadTerms is Shown {
 pub fn refusal(terms: Terms) -> BadTerms? {
   spec sensors = terms.sensors
 
-  claim if terms.end <= terms.start {
+  claim if terms.start is some(start) and terms.end is some(end) and end <= start {
     result == :end_not_after_start
   } else if terms.reach <= 0s {
     result == :reach_not_above_zero
@@ -61,7 +62,10 @@ pub fn refusal(terms: Terms) -> BadTerms? {
     result is none
   }
 
-  if terms.end <= terms.start { return :end_not_after_start }
+  if terms.start is some(start) and terms.end is some(end) and end <= start {
+    return :end_not_after_start
+  }
+
   if terms.reach <= 0s { return :reach_not_above_zero }
   if terms.sensors.is_empty() { return :no_sensors }
   if first_repeat(terms.sensors) is some(sensor) { return :sensor_named_twice(sensor) }

@@ -32,6 +32,14 @@ test "the narrowest terms are accepted" {
   expect refusal(Terms { ..sample_terms(), end: at(8, 0) + 1us, reach: 1us }) is none
 }
 
+test "terms that leave out a time are refused for anything but their period" {
+  untimed = Terms { reach: 15m, sensors: [chilled(1)] }
+  terms = each(untimed, Terms { ..untimed, start: at(8, 0) }, Terms { ..untimed, end: at(8, 0) })
+  expect refusal(terms) is none
+  expect refusal(Terms { ..terms, reach: 0s }) == :reach_not_above_zero
+  expect refusal(Terms { ..terms, sensors: [] }) == :no_sensors
+}
+
 test "of several faults, the reason is the first kind, whichever sensor has it" {
   expect refusal(Terms { ..sample_terms([]), end: at(8, 0), reach: 0s }) == :end_not_after_start
   expect refusal(Terms { ..sample_terms([]), reach: 0s }) == :reach_not_above_zero

@@ -111,6 +111,7 @@ fn describe_problem(problem: Problem) -> Text {
 fn describe_reason(reason: Reason) -> Text {
   match reason {
     :log_not_clean => "the log isn't clean"
+    :no_period => "there's no period to judge"
     :too_cold(sensor) => "sensor {sensor} was too cold for too long"
     :too_warm(sensor) => "sensor {sensor} was too warm for too long"
     :silent(sensor) => "sensor {sensor} was silent for too long"

@@ -111,8 +111,8 @@ pub data Reading {
 
 terms.stet
 pub data Terms {
-  start: Moment,
-  end: Moment,
+  start: Moment? = none,
+  end: Moment? = none,
   reach: Duration,
   sensors: List<SensorTerms>,
 }
@@ -124,12 +124,12 @@ BadTerms is Shown
 report.stet
 pub type Report {
   pub readonly verdict: Verdict,
-  pub readonly period: Period,
+  pub readonly period: Period?,
   pub readonly sensors: List<SensorReport>,
   pub readonly not_in_terms: List<u64>,
   pub readonly reasons: List<Reason>,
 }
-pub type Reason = log_not_clean | too_cold(u64) | too_warm(u64) | silent(u64)
+pub type Reason = log_not_clean | no_period | too_cold(u64) | too_warm(u64) | silent(u64)
 pub fn Report.passes(self) -> Bool
 
 period.stet

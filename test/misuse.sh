@@ -108,7 +108,7 @@ terms='terms = coldchain.Terms { start: reading.time, end: reading.time + 1h, re
 report='var report = coldchain.inspect(key, "truck 7", log, none, terms)'
 accepted "$terms" "$report" 'Console.print("{report.passes()} {report.reasons} {report.sensors.size}")'
 refused private-field "$terms" "$report" 'report.reasons = []'
-refused private-field "$terms" "$report" 'report.period = coldchain.Period { start: reading.time, end: reading.time + 2h }'
+refused private-field "$terms" "$report" 'report.period = none'
 refused private-field "$terms" "$report" 'report.sensors[0].totals.silent = 0s'
 
 exit $status

@@ -11,7 +11,7 @@ must be proved
 must only panic explicitly
 
 import ./key as keys { keyed_hash }
-import ./period as periods
+import ./period as periods { is_period_for }
 import ./report as reports { is_allowed, is_report_on, lists_the_others, report_on }
 import ./sensor as one_sensor
 import ./tags { reading_message, reading_tag, seal_message, seal_tag, trip_tag }
@@ -325,6 +325,11 @@ pub fn inspect(key: Key, trip: Str, log: [Entry], seal: Seal?, terms: Terms) -> 
   // Terms that give both times are judged over just that period.
   claim if succeeds and terms.start is some(start) and terms.end is some(end) {
     result.period is some(period) and period.start == start and period.end == end
+  }
+
+  // The good readings supply a time that's left out, and there's no period only if they can't.
+  claim if succeeds {
+    is_period_for(result.period, terms, good_part(log, result.verdict))
   }
 
   // Each sensor of the terms has the figures that its good readings give.

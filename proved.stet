@@ -358,8 +358,8 @@ pub proof fn open_checkpoint_is_no_seal(
   }
 }
 
-// A reading that isn't good has no effect on a report's figures. Two logs with the same good
-// entries get the same ones, whatever else they hold and whatever their seals.
+// A reading that isn't good has no effect on a report's period or figures. Two logs with the same
+// good entries get the same ones, whatever else they hold and whatever their seals.
 pub proof fn only_good_readings_count(
   key: Key,
   trip: Str,
@@ -372,7 +372,9 @@ pub proof fn only_good_readings_count(
   claim if inspect(key, trip, log, seal, terms) returns report
       and inspect(key, trip, other_log, other_seal, terms) returns other
       and good_part(log, report.verdict) == good_part(other_log, other.verdict) {
-    report.sensors == other.sensors and report.not_in_terms == other.not_in_terms
+    report.period == other.period
+      and report.sensors == other.sensors
+      and report.not_in_terms == other.not_in_terms
   }
 }
 

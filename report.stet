@@ -3,7 +3,7 @@ import ./coldchain { Entry, Verdict }
 import ./period as periods { Period, period_of }
 import ./sensor as one_sensor { SensorReport, Totals, adds_up, blank_report, is_true_to, judge }
 import ./tags { Reading }
-import ./terms as paperwork { Allowances, SensorTerms, Terms, are_distinct }
+import ./terms as paperwork { Allowances, SensorTerms, Terms, are_distinct, is_named }
 
 // What `inspect` found.
 pub type Report {
@@ -153,8 +153,4 @@ pub spec fn lists_the_others(others: [u64], named: [SensorTerms], entries: [Entr
 
 spec fn has_read(entries: [Entry], sensor: u64) -> Bool {
   any entry in entries { entry.reading.sensor == sensor }
-}
-
-spec fn is_named(sensors: [SensorTerms], sensor: u64) -> Bool {
-  any own in sensors { own.sensor == sensor }
 }

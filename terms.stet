@@ -102,6 +102,10 @@ pub spec fn are_distinct(sensors: [SensorTerms]) -> Bool {
   }
 }
 
+pub spec fn is_named(sensors: [SensorTerms], sensor: u64) -> Bool {
+  any own in sensors { own.sensor == sensor }
+}
+
 spec fn has_negative(allowances: Allowances) -> Bool {
   allowances.too_cold < 0s or allowances.too_warm < 0s or allowances.silent < 0s
 }

@@ -151,6 +151,11 @@ fn expect_same_as_model(readings: [Reading], terms: Terms, tampering: Tampering)
   }
 
   expect report.reasons == reasons and report.passes() == reasons.is_empty()
+
+  if report.period is some(period) {
+    written_in = Terms { ..terms, start: period.start, end: period.end }
+    expect inspect(sample_key(), "load 4411", log, given, written_in) == report
+  }
 }
 
 // The terms as they are, without a start, without an end, and without either.

@@ -42,61 +42,67 @@ fn earliest_and_latest(named: [SensorTerms], entries: [Entry]) -> (Moment, Momen
 
 // The claims are written in terms of these definitions, which are never compiled.
 
-// Whether `found` is the period that the terms and the entries give, or none if they give none.
+// Whether `found` runs from the earliest start to the latest end that the terms and the entries
+// offer, or is none if they offer no end that's after a start.
 pub spec fn is_period_for(found: Period?, terms: Terms, entries: [Entry]) -> Bool {
   if found is some(period) {
-    is_start(period.start, terms, entries) and is_end(period.end, terms, entries)
+    offer_start(terms, entries, period.start)
+      and offer_end(terms, entries, period.end)
+      and every time: Moment {
+        (if offer_start(terms, entries, time) { period.start <= time })
+          and if offer_end(terms, entries, time) { time <= period.end }
+      }
   } else {
     every start: Moment {
       every end: Moment {
-        if is_start(start, terms, entries) and is_end(end, terms, entries) { end <= start }
+        if offer_start(terms, entries, start) and offer_end(terms, entries, end) { end <= start }
       }
     }
   }
 }
 
-spec fn is_start(start: Moment, terms: Terms, entries: [Entry]) -> Bool {
-  if terms.start is some(given) {
-    start == given
-  } else {
-    is_earliest(start, terms.sensors, entries)
-  }
+spec fn offer_start(terms: Terms, entries: [Entry], start: Moment) -> Bool {
+  if terms.start is some(given) { return start == given }
+  has_reading_at(start, terms.sensors, entries)
 }
 
 // It's in microseconds, to spell out that no end is past the last Moment.
-spec fn is_end(end: Moment, terms: Terms, entries: [Entry]) -> Bool {
-  if terms.end is some(given) {
-    end == given
-  } else {
-    any entry in entries {
-      is_latest(entry.reading.time, terms.sensors, entries)
-        and end.micros() == min(entry.reading.time.micros() + 1, 1 << 59)
-    }
+spec fn offer_end(terms: Terms, entries: [Entry], end: Moment) -> Bool {
+  if terms.end is some(given) { return end == given }
+  any entry in entries {
+    is_named(terms.sensors, entry.reading.sensor)
+      and end.micros() == min(entry.reading.time.micros() + 1, 1 << 59)
   }
 }
 
 spec fn is_span_of(span: (Moment, Moment)?, named: [SensorTerms], entries: [Entry]) -> Bool {
   if span is some((earliest, latest)) {
-    is_earliest(earliest, named, entries) and is_latest(latest, named, entries)
+    has_reading_at(earliest, named, entries)
+      and has_reading_at(latest, named, entries)
+      and every entry in entries {
+        if is_named(named, entry.reading.sensor) { earliest <= entry.reading.time <= latest }
+      }
   } else {
     every entry in entries { not is_named(named, entry.reading.sensor) }
   }
 }
 
-spec fn is_earliest(time: Moment, named: [SensorTerms], entries: [Entry]) -> Bool {
-  (any entry in entries {
+spec fn has_reading_at(time: Moment, named: [SensorTerms], entries: [Entry]) -> Bool {
+  any entry in entries {
     is_named(named, entry.reading.sensor) and entry.reading.time == time
-  })
-    and every entry in entries {
-      if is_named(named, entry.reading.sensor) { entry.reading.time >= time }
-    }
+  }
 }
 
-spec fn is_latest(time: Moment, named: [SensorTerms], entries: [Entry]) -> Bool {
-  (any entry in entries {
-    is_named(named, entry.reading.sensor) and entry.reading.time == time
-  })
-    and every entry in entries {
-      if is_named(named, entry.reading.sensor) { entry.reading.time <= time }
-    }
+// With neither time given, the period holds every reading of the terms' sensors, unless that's at
+// the last Moment.
+pub proof fn period_holds_reading(found: Period?, terms: Terms, entries: [Entry], at: Size) {
+  require terms.start is none, terms.end is none, is_period_for(found, terms, entries)
+  require at < entries.size, is_named(terms.sensors, entries[at].reading.sensor)
+  require entries[at].reading.time.micros() < 1 << 59
+
+  spec time = entries[at].reading.time
+
+  claim found is some(period) and period.start <= time < period.end
+
+  prove offer_start(terms, entries, time) and offer_end(terms, entries, time + 1us)
 }

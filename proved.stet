@@ -9,8 +9,9 @@ import ./coldchain {
   is_seal_of, resume, tag_before, verify,
 }
 import ./key as keys { keyed_hash }
+import ./period as periods { period_holds_reading }
 import ./report as reports { readings_of }
-import ./sensor { in_range_has_reading, is_in_stretch }
+import ./sensor { extremes_hold_reading, in_range_has_reading, is_in_stretch }
 import ./tags {
   Tag, reading_message, seal_message, trip_message, trip_message_omits_nothing, trip_tag,
 }
@@ -375,6 +376,62 @@ pub proof fn only_good_readings_count(
     report.period == other.period
       and report.sensors == other.sensors
       and report.not_in_terms == other.not_in_terms
+  }
+}
+
+// Writing a report's period into the terms changes nothing in the report.
+pub proof fn found_period_is_as_if_given(
+  key: Key,
+  trip: Str,
+  log: [Entry],
+  seal: Seal?,
+  terms: Terms,
+) {
+  claim if inspect(key, trip, log, seal, terms) returns report and report.period is some(period) {
+    inspect(key, trip, log, seal, Terms {
+      ..terms,
+      start: period.start,
+      end: period.end,
+    }) returns given and given == report
+  }
+}
+
+// Leaving both times out hides no good reading of the terms' sensors. Each is within its sensor's
+// lowest and highest, unless it's at the last Moment, which no period can include.
+pub proof fn found_period_hides_no_reading(
+  key: Key,
+  trip: Str,
+  log: [Entry],
+  seal: Seal?,
+  terms: Terms,
+  which: Size,
+  at: Size,
+) {
+  require terms.start is none, terms.end is none, which < terms.sensors.size, at < log.size
+
+  spec reading = log[at].reading
+
+  claim if inspect(key, trip, log, seal, terms) returns report
+      and report.verdict.status(at) == :good
+      and reading.sensor == terms.sensors[which].sensor
+      and reading.time.micros() < 1 << 59 {
+    report.sensors[which].extremes is some(extremes)
+      and extremes.lowest <= reading.millidegrees <= extremes.highest
+  }
+
+  if inspect(key, trip, log, seal, terms) returns report
+      and report.verdict.status(at) == :good
+      and reading.sensor == terms.sensors[which].sensor
+      and reading.time.micros() < 1 << 59 {
+    good = good_part(log, report.verdict)
+    prove good[at].reading == reading
+    period_holds_reading(report.period, terms, good, at)
+    if report.period is some(period) {
+      readings = readings_of(good, reading.sensor)
+      own = terms.sensors[which]
+      prove readings.has(reading)
+      extremes_hold_reading(report.sensors[which], readings, period, terms.reach, own, reading)
+    }
   }
 }
 

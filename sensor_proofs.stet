@@ -133,3 +133,21 @@ pub proof fn in_range_has_reading(
   // Naming the instant's condition keeps the search short.
   prove condition_at(readings, reach, own, instant) == :in_range
 }
+
+// A reading that's inside the period covers some of it, and so counts toward the extremes.
+pub proof fn extremes_hold_reading(
+  report: SensorReport,
+  readings: [Reading],
+  period: Period,
+  reach: Duration,
+  own: SensorTerms,
+  reading: Reading,
+) {
+  require is_true_to(report, readings, period, reach, own), reach > 0s
+  require readings.has(reading), period.start <= reading.time < period.end
+
+  claim report.extremes is some(extremes)
+    and extremes.lowest <= reading.millidegrees <= extremes.highest
+
+  prove covers_part(reading, readings, reach, period.start, period.end)
+}

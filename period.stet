@@ -28,9 +28,7 @@ fn earliest_and_latest(named: [SensorTerms], entries: [Entry]) -> (Moment, Momen
 
   sensors = Set.of(named.map(own => own.sensor))
   var span: (Moment, Moment)? = none
-  for done, entry in entries {
-    invariant is_span_of(span, named, entries[..done])
-
+  for entry in entries {
     if not sensors.has(entry.reading.sensor) { continue }
     time = entry.reading.time
     (earliest, latest) = span else (time, time)

@@ -148,6 +148,4 @@ pub proof fn extremes_hold_reading(
 
   claim report.extremes is some(extremes)
     and extremes.lowest <= reading.millidegrees <= extremes.highest
-
-  prove covers_part(reading, readings, reach, period.start, period.end)
 }

@@ -80,7 +80,17 @@ fn main() {
 ### The terms
 The period runs from `start` up to but not including `end`. `reach` is the longest time that one reading can speak for. Each sensor has its lowest and highest allowed temperature, and allowances for how long in all it may be too cold, too warm and silent.
 
-No log is refused, but terms are. `inspect` then fails with a `BadTerms`, which is the first of these that applies: `:end_not_after_start`, `:reach_not_above_zero`, `:no_sensors`, `:sensor_named_twice(sensor)`, `:lowest_above_highest(sensor)` or `:negative_allowance(sensor)`.
+No log is refused, but terms are. `inspect` then fails with a `BadTerms`, which is the first of these that applies: `:end_not_after_start`, `:reach_not_above_zero`, `:no_sensors`, `:sensor_named_twice(sensor)`, `:lowest_above_highest(sensor)` or `:negative_allowance(sensor)`. Terms are refused for their period only if they give both times.
+
+### When the paperwork has no loading or delivery time
+Leave out `start`, `end` or both, as in `Terms { reach: 15m, sensors }`, and the log supplies what's missing.
+
+**A missing time hides a logger that was switched on late or off early.** Nothing before the earliest reading or after the latest is then judged, or counted as silent, so a load can pass on a single reading. Give each time that you know, and check that the report's `period` is plausible for the trip.
+
+- A missing start is the time of the earliest reading. A missing end is one microsecond after the latest, so that this reading counts, but never past the last time that a `Moment` can hold.
+- Only good readings from the terms' sensors are used for this, by their times, whatever order they were recorded in.
+- All sensors share the one period, so one that starts late or stops early may be silent for part of it.
+- If there's no reading to supply a missing time, or the end wouldn't be after the start, there's no period. Each sensor then has totals of zero, no stretches and no extremes, and the load fails with `:no_period`.
 
 ### How time is counted
 - Only readings that the verdict marks good are used. Each sensor is judged alone, by its readings' times, whatever order they were recorded in. Times are exact to the microsecond.
@@ -91,9 +101,10 @@ No log is refused, but terms are. `inspect` then fails with a `BadTerms`, which 
 ### The report
 | Ask | For |
 |-|-|
-| `passes()` | Whether the log is clean and no sensor is over an allowance. A total that equals its allowance isn't over |
-| `reasons` | Every reason that it doesn't pass: first `:log_not_clean`, and then, sensor by sensor, `:too_cold(sensor)`, `:too_warm(sensor)` and `:silent(sensor)` |
+| `passes()` | Whether the log is clean, there's a period, and no sensor is over an allowance. A total that equals its allowance isn't over |
+| `reasons` | Every reason that it doesn't pass: first `:log_not_clean`, then `:no_period`, and then, sensor by sensor, `:too_cold(sensor)`, `:too_warm(sensor)` and `:silent(sensor)` |
 | `verdict` | What `verify` says of the log |
+| `period` | The `start` and `end` that were judged, whether they were given or found, or none if there's no period |
 | `sensors` | A `SensorReport` for each sensor, in the terms' order |
 | `not_in_terms` | The other sensors that have good readings, once each, lowest number first. They don't affect the outcome |
 
@@ -103,7 +114,7 @@ No log is refused, but terms are. `inspect` then fails with a `BadTerms`, which 
 | `extremes` | The `lowest` and `highest` of the readings that cover any of the period, or none if none does |
 | `stretches` | The time that wasn't in range, in order. Each has a `start`, an `end` and a `problem`, which is `:too_cold(lowest)`, `:too_warm(highest)` or `:silent`. Stretches of one kind that touch are one |
 
-Ten million readings, from ten sensors or a thousand and in any order, take about 1.5 s.
+Ten million readings, from ten sensors or a thousand and in any order, take 1 to 2 s, whether the period is given or found.
 
 ## What the host has to do
 - **Use each trip name only once with a key,** and give the inspector the name from the paperwork, not from the log. That's what stops one trip's log from standing in for another's, and nothing checks it for you. A truck's or a fridge's name alone won't do.
@@ -158,9 +169,12 @@ For every key, trip name, log and seal:
 
 And for all terms too:
 - `inspect` fails exactly when the terms have a fault, with the first kind that applies, and any sensor that it names has that fault. Otherwise its report has `verify`'s verdict.
-- A load passes exactly when its log is clean and no sensor is over an allowance. Which reasons are given when it fails, and their order, is only tested.
-- A reading that isn't good has no effect on any total, stretch, temperature or list of sensors.
-- Each sensor's four totals add up to exactly the period. Its stretches are in order and inside the period, never overlap, never touch one of their own kind, and those of each kind add up to that kind's total.
+- The report's period has each time that the terms give, and takes a missing one from the good readings of the terms' sensors, as described above. There's no period exactly when no reading supplies a missing time, or the end wouldn't be after the start.
+- A period that's found gives the same report as if the terms had given it.
+- With neither time given, each good reading of the terms' sensors is within its sensor's lowest and highest, unless it's at the last time that a `Moment` can hold.
+- A load passes exactly when its log is clean, it has a period, and no sensor is over an allowance. Which reasons are given when it fails, and their order, is only tested.
+- A reading that isn't good has no effect on the period, or on any total, stretch, temperature or list of sensors.
+- Each sensor's four totals add up to exactly the period. Its stretches are in order and inside the period, never overlap, never touch one of their own kind, and those of each kind add up to that kind's total. With no period, its totals are zero, and it has no stretches and no lowest or highest.
 - Each microsecond of the period is in a stretch of the kind that "How time is counted" gives it, or in none if it's in range. So no time is counted as in range unless a good reading within the limits covers it.
 - A sensor's lowest and highest, and a stretch's temperature, are those of the good readings that cover any of the period, or of that stretch.
 - `not_in_terms` has just the other sensors with good readings, once each and lowest first.
@@ -180,7 +194,7 @@ These are proved **unless one of those two happened.** Here a tag only counts as
 - The reported position is exactly that of the first entry that was changed or added, even if only its tag was.
 - Any seal but the one that the logger made is reported as bad.
 
-proved.stet has the laws that span the logger and the verifier, and two about inspections.
+proved.stet has the laws that span the logger and the verifier, and four about inspections.
 
 ### Where the proofs stop
 - They assume that SipHash's tags are too hard to forge or to make collide without the key, and that Stet's `siphash` keeps its own claim.
@@ -201,5 +215,5 @@ Only key.stet can read a key's bytes, and it passes them to SipHash and nowhere 
 - That a checkpoint is refused under another key, reads back from JSON and from bytes, fits in 64 bytes, and in mid-trip holds no other number that makes a seal, nor either half of the key.
 - That a failed load gets every reason, in order, and that whole reports match those of a slow model that asks about each microsecond in turn.
 - Which sensor a refusal names when several have the same fault.
-- That ten million readings are inspected in under a minute, which test/large.stet times.
+- That ten million readings are inspected in under a minute, with the period given or found, which test/large.stet times.
 - That the message for a refused key doesn't show it, and that the demo's log survives being stored as JSON.

@@ -82,6 +82,7 @@ fn judge_day(key: Key, stored: StoredTrip) {
 fn show_report(title: Str, report: Report) {
   Console.print("{title}: {if report.passes() { "passes" } else { "FAILS" }}")
   Console.print("  log: {if report.verdict.is_clean() { "clean" } else { "NOT CLEAN" }}")
+  if report.period is some(period) { Console.print("  period: {period.start} to {period.end}") }
   for own in report.sensors {
     Console.print("  sensor {own.sensor}:")
     totals = own.totals

@@ -19,6 +19,7 @@ test "the stored log is clean, each cover-up is caught, and a load that got warm
     "  ending:   the seal doesn't fit, so readings may be missing",
     "A day with a power cut: FAILS",
     "  log: clean",
+    "  period: 2027-01-15T00:00:00.000Z to 2027-01-16T00:00:00.000Z",
     "  sensor 1:",
     "    in range 1210 min, too cold 0 min",
     "    too warm 60 min, silent 170 min",

@@ -160,43 +160,41 @@ For every key, trip name, log and seal:
 - A log that the logger wrote and nobody changed verifies clean.
 - Each tag is SipHash-2-4, under the 16 bytes that were given, of the bytes in the table above. Changing a reading, its position, the tag before it or any part of the trip's name changes the bytes that are hashed.
 - The reported position is that of the first tag that doesn't fit. Every reading before it is marked good, and none from there on. Readings before the first change to a log stay good.
-- A log that's shorter than its seal's count is reported as truncated, with the number missing, whether or not its tags fit. That takes the seal that the logger made, since an edited seal's count can't be trusted. Each other ending is reported exactly when it applies.
+- With the seal that the logger made, a log that's too short is reported as truncated, with the number missing, whether or not its tags fit. Each other ending is reported exactly when it applies.
 - Asking for checkpoints changes no tag or seal.
 - With an open trip's checkpoint, and a log that's whole or lacks only its last entry, `resume` gives any missing entry and a logger that's the same as the one that was lost.
 - With an ended trip's checkpoint, `resume` gives that trip's seal and no logger, whatever the log holds.
-- Making a key, logging, resuming, verifying and inspecting never panic, unless a trip has more than 2^56 readings, which is checked at run time. Logging, resuming, verifying and inspecting always finish.
+- Logging, resuming, verifying and inspecting always finish. Neither they nor making a key can panic, except to stop a trip from having more than 2^56 readings.
 - A key is refused exactly when it isn't 16 bytes long, and the failure holds only its size.
 
 And for all terms too:
-- `inspect` fails exactly when the terms have a fault, with the first kind that applies, and any sensor that it names has that fault. Otherwise its report has `verify`'s verdict.
+- Terms are refused exactly when they have a fault that "The terms" lists. The refusal gives the first kind that applies, and any sensor that it names has that fault.
+- A report's verdict is the one that `verify` gives.
 - The report's period has each time that the terms give, and takes a missing one from the good readings of the terms' sensors, as described above. There's no period exactly when no reading supplies a missing time, or the end wouldn't be after the start.
 - A period that's found gives the same report as if the terms had given it.
-- With neither time given, each good reading of the terms' sensors is within its sensor's lowest and highest, unless it's at the last time that a `Moment` can hold.
+- With neither time given, every good reading of the terms' sensors counts toward its sensor's `extremes`, unless it's at the last time that a `Moment` can hold.
 - A load passes exactly when its log is clean, it has a period, and no sensor is over an allowance. Which reasons are given when it fails, and their order, is only tested.
 - A reading that isn't good has no effect on the period, or on any total, stretch, temperature or list of sensors.
-- Each sensor's four totals add up to exactly the period. Its stretches are in order and inside the period, never overlap, never touch one of their own kind, and those of each kind add up to that kind's total. With no period, its totals are zero, and it has no stretches and no lowest or highest.
+- Each sensor's four totals add up to exactly the period, and its stretches of each kind add up to that kind's total. With no period, its totals are zero, and it has no stretches and no `extremes`.
+- A sensor's stretches are in order and inside the period. They never overlap, and two of one kind never touch.
 - Each microsecond of the period is in a stretch of the kind that "How time is counted" gives it, or in none if it's in range. So no time is counted as in range unless a good reading within the limits covers it.
-- A sensor's lowest and highest, and a stretch's temperature, are those of the good readings that cover any of the period, or of that stretch.
+- A sensor's `extremes` are the lowest and highest of its good readings that cover any of the period. A cold stretch has the lowest of those that cover any of it, and a warm one the highest.
 - `not_in_terms` has just the other sensors with good readings, once each and lowest first.
 
-These are proved **unless a tag was forged,** which means that an entry holds the right hash of bytes that the logger tagged for none of the trip's readings, or a seal that of bytes other than those that it sealed:
-- A reading that was changed or added is never marked good, and the reported position is never later than it.
+These are proved **unless SipHash was beaten.** That means that two of the messages involved got the same tag though they differ, or that someone found the right tag for bytes that were never tagged with this key. Copying a tag from another trip's log is neither, so it's covered.
+- A reading that was changed or added is never marked good. The reported position is exactly that of the first entry that was changed or added, even if only its tag was.
 - A shortened log is never clean, whatever seal comes with it.
-
-These are proved **unless two of the messages involved have the same hash:**
-- Altering a reading changes its tag and every later one.
+- Any seal but the one that the logger made is reported as bad.
+- Had a reading been different, its tag and every later one would be different too.
 - Under another trip's name, a log's seal is bad, and so is its first reading.
 - With an open trip's checkpoint, `resume` refuses every log but the one that was recorded, whole or without its last entry.
 - `resume` refuses the checkpoints of a trip with another name, whatever the log holds.
-- The one tag in an open trip's checkpoint gives a bad seal, whatever count and last tag are put with it.
-
-These are proved **unless one of those two happened.** Here a tag only counts as forged if the logger never hashed those bytes at all, on this trip or another with the same key, so other trips' logs are no help:
-- The reported position is exactly that of the first entry that was changed or added, even if only its tag was.
-- Any seal but the one that the logger made is reported as bad.
+- The tag in an open trip's checkpoint can't be used as a seal's, whatever count and last tag are put with it.
 
 proved.stet has the laws that span the logger and the verifier, and four about inspections.
 
 ### Where the proofs stop
+- They say nothing of the load's temperature outside the report's period. With no end given, the latest reading counts for just one microsecond, so a load can pass even if that reading is far too warm or cold. Check its `extremes`.
 - They assume that SipHash's tags are too hard to forge or to make collide without the key, and that Stet's `siphash` keeps its own claim.
 - They take it that a trip has one Logger at a time, that its name is used once with a key, and that the host hands back what it stored. Storage is the host's job, and so is the order of its writes.
 - They cover each restart by itself, given the latest checkpoint. `resume` can't tell that a checkpoint is an old one, or that the trip's logger is still in use.

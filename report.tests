@@ -304,3 +304,29 @@ test "a period that's found never ends past the last time that a reading can hav
   expect report.sensors[0].totals == totals_of(in_range: 15m, silent: last - first - 15m)
   expect report.sensors[0].extremes == Extremes { lowest: 4_000, highest: 4_000 }
 }
+
+// A reading every ten minutes from `first`.
+fn series(first: Moment, temperatures: [i32]) -> List<Reading> {
+  List.filled_by(temperatures.size, i => reading_at(first + i * 10m, temperatures[i]))
+}
+
+test "a load fails if its clock is reset, which puts its hot readings before the period" {
+  readings = series(at(8, 0), [4_000; 6]) + series(Moment.epoch(), [30_000; 60])
+  open_ended = inspected(readings, Terms { ..untimed(), start: at(8, 0) })
+  expect open_ended.sensors == [figures(totals_of(in_range: 50m + 1us), 4_000, 4_000, [])]
+  expect not open_ended.passes() and not inspected(readings).passes()
+}
+
+test "a load fails if its clock is put back, so that earlier readings cut its hot ones short" {
+  terms = Terms { ..sample_terms(), end: at(14, 0) }
+  var readings =
+    series(at(8, 0), List.filled_by(42, i => if 18 <= i < 24 { 30_000 } else { 4_000 }))
+  on_time = inspected(readings, terms)
+  expect on_time.sensors[0].totals == totals_of(in_range: 300m, too_warm: 60m)
+  expect on_time.reasons == [:too_warm(1)]
+
+  for edit reading in readings[18..] { reading.time -= 61m }
+  report = inspected(readings, terms)
+  expect report.sensors[0].totals == totals_of(in_range: 354m, too_warm: 6m)
+  expect not report.passes()
+}

@@ -15,6 +15,7 @@ import ./sensor { extremes_hold_reading, in_range_has_reading, is_in_stretch }
 import ./tags {
   Tag, reading_message, seal_message, trip_message, trip_message_omits_nothing, trip_tag,
 }
+import ./terms as paperwork { is_named }
 
 pub data Written { log: List<Entry>, seal: Seal }
 
@@ -480,6 +481,25 @@ pub proof fn time_in_range_is_vouched_for(
     }
 
     in_range_has_reading(report.sensors[which], readings, period, terms.reach, own, instant)
+  }
+}
+
+// If a load passes, no sensor in its terms has a reading with an earlier time than one that it
+// recorded before, in the period or out of it.
+pub proof fn passing_load_is_in_time_order(
+  key: Key,
+  trip: Str,
+  log: [Entry],
+  seal: Seal?,
+  terms: Terms,
+  earlier: Size,
+  later: Size,
+) {
+  require earlier < later < log.size, log[earlier].reading.sensor == log[later].reading.sensor
+  require is_named(terms.sensors, log[earlier].reading.sensor)
+
+  claim if inspect(key, trip, log, seal, terms) returns report and report.passes() {
+    log[earlier].reading.time <= log[later].reading.time
   }
 }
 

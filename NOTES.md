@@ -19,9 +19,10 @@ None.
 13. A load never passes unless its log is clean, and a reading that isn't good has no effect on the period, or on any total, stretch, temperature or list of sensors.
 14. Each sensor's four totals add up to exactly the period, or are all zero if there's none. Its stretches never overlap, and those of each kind add up to that kind's total.
 15. No time is counted as in range unless a good reading within the limits covers it.
-16. Terms that give both times are judged over just that period, whatever the log holds. Only they can be refused for their period.
+16. Terms that give both times have just that period, whatever the log holds. Only they can be refused for their period.
 17. A period that's found gives the same report as if the terms had given it.
 18. A load with no period never passes.
+19. A load never passes if a sensor in its terms is out of order.
 
 ## Other rules
 - A trip survives a restart only if its host has a safe place. A host with none starts a new trip.
@@ -29,7 +30,7 @@ None.
 - A trip's name needn't hold a date or a number. Using it once with a key is the host's duty.
 - A seal has its own tag. A bad or missing seal is never clean, and isn't called truncated.
 - Tags have 64 bits, under a key that the inspector shares. That's enough.
-- Every reading is tagged as it's given. Times needn't be in order or distinct, and no temperature is refused as implausible.
+- Every reading is tagged as it's given. No time or temperature is refused as implausible, and a log that's out of order still verifies clean.
 - A trip may have no readings, and its name may be empty. Names are compared byte for byte.
 - A key that isn't 16 bytes long is refused, and the failure gives only its size.
 - The wrong key or trip name looks like tampering: the first reading is bad, and so is the seal.

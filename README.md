@@ -98,11 +98,15 @@ Leave out `start`, `end` or both, as in `Terms { reach: 15m, sensors }`, and the
 - Covered time is too cold if the reading is below the lowest allowed, too warm if it's above the highest, and otherwise in range. Time that nothing covers is silent.
 - A sensor's readings with the same time cover it together. It's too cold if any of them is, and otherwise too warm if any is.
 
+### What fails a load whatever its allowances
+If there's a period, a sensor in the terms also fails the load when it's:
+- **Out of order.** One of its good readings has an earlier time than another that was recorded before it, even outside the period. Equal times are fine. A log can't tell a late reading from a clock that went back, which could hide an excursion.
+
 ### The report
 | Ask | For |
 |-|-|
-| `passes()` | Whether the log is clean, there's a period, and no sensor is over an allowance. A total that equals its allowance isn't over |
-| `reasons` | Every reason that it doesn't pass: first `:log_not_clean`, then `:no_period`, and then, sensor by sensor, `:too_cold(sensor)`, `:too_warm(sensor)` and `:silent(sensor)` |
+| `passes()` | Whether the log is clean, there's a period, and no sensor is over an allowance or out of order. A total that equals its allowance isn't over |
+| `reasons` | Every reason that it doesn't pass: first `:log_not_clean`, then `:no_period`, and then, sensor by sensor, `:too_cold(sensor)`, `:too_warm(sensor)`, `:silent(sensor)` and `:out_of_order(sensor)`. With no period, no sensor gives a reason |
 | `verdict` | What `verify` says of the log |
 | `period` | The `start` and `end` that were judged, whether they were given or found, or none if there's no period |
 | `sensors` | A `SensorReport` for each sensor, in the terms' order |
@@ -119,6 +123,7 @@ Ten million readings, from ten sensors or a thousand and in any order, take 1 to
 ## What the host has to do
 - **Use each trip name only once with a key,** and give the inspector the name from the paperwork, not from the log. That's what stops one trip's log from standing in for another's, and nothing checks it for you. A truck's or a fridge's name alone won't do.
 - **Keep the key from whoever might edit the log.** Anyone who has it can write any log. The package can't hide the bytes that you made the key from, so drop your copy.
+- **Record each sensor's readings in time order,** or the load fails. That catches a clock that's reset or put back, but a clock that slips back by no more than the gap between readings goes unnoticed.
 - **Store readings and tags exactly.** A time counts to the microsecond, and a tag needs all 64 bits. Many JSON readers, such as JavaScript's, round numbers that large, so give those a tag as text.
 
 ### After a restart
@@ -173,7 +178,7 @@ And for all terms too:
 - The report's period has each time that the terms give, and takes a missing one from the good readings of the terms' sensors, as described above. There's no period exactly when no reading supplies a missing time, or the end wouldn't be after the start.
 - A period that's found gives the same report as if the terms had given it.
 - With neither time given, every good reading of the terms' sensors counts toward its sensor's `extremes`, unless it's at the last time that a `Moment` can hold.
-- A load passes exactly when its log is clean, it has a period, and no sensor is over an allowance. Which reasons are given when it fails, and their order, is only tested.
+- A load passes exactly when its log is clean, it has a period, and no sensor in the terms is over an allowance or out of order. Which reasons are given when it fails, and their order, is only tested.
 - A reading that isn't good has no effect on the period, or on any total, stretch, temperature or list of sensors.
 - Each sensor's four totals add up to exactly the period, and its stretches of each kind add up to that kind's total. With no period, its totals are zero, and it has no stretches and no `extremes`.
 - A sensor's stretches are in order and inside the period. They never overlap, and two of one kind never touch.
@@ -191,7 +196,7 @@ These are proved **unless SipHash was beaten.** That means that two of the messa
 - `resume` refuses the checkpoints of a trip with another name, whatever the log holds.
 - The tag in an open trip's checkpoint can't be used as a seal's, whatever count and last tag are put with it.
 
-proved.stet has the laws that span the logger and the verifier, and four about inspections.
+proved.stet has the laws that span the logger and the verifier, and those about inspections.
 
 ### Where the proofs stop
 - They say nothing of the load's temperature outside the report's period. With no end given, the latest reading counts for just one microsecond, so a load can pass even if that reading is far too warm or cold. Check its `extremes`.

@@ -10,9 +10,10 @@ pub module
 must be proved
 must only panic explicitly
 
+import ./course { goes_back }
 import ./key as keys { keyed_hash }
 import ./period as periods { is_period_for }
-import ./report as reports { is_allowed, is_report_on, lists_the_others, report_on }
+import ./report as reports { is_allowed, is_report_on, lists_the_others, readings_of, report_on }
 import ./sensor as one_sensor
 import ./tags { reading_message, reading_tag, seal_message, seal_tag, trip_tag }
 import ./terms as paperwork { refusal }
@@ -350,12 +351,15 @@ pub fn inspect(key: Key, trip: Str, log: [Entry], seal: Seal?, terms: Terms) -> 
   }
 
   // The load passes exactly when the log is clean, there's a period, and no sensor is over an
-  // allowance.
+  // allowance or out of order.
   claim if succeeds {
     result.passes()
       == (result.verdict.is_clean()
         and result.period is not none
-        and every i, own in terms.sensors { is_allowed(result.sensors[i].totals, own.allowances) })
+        and every i, own in terms.sensors {
+          is_allowed(result.sensors[i].totals, own.allowances)
+            and not goes_back(readings_of(good_part(log, result.verdict), own.sensor))
+        })
   }
 
   if refusal(terms) is some(reason) { fail reason }

@@ -92,6 +92,14 @@ fn kind_of(temperatures: [i32], own: SensorTerms) -> Kind {
   }
 }
 
+fn is_out_of_order(readings: [Reading]) -> Bool {
+  for i, reading in readings {
+    if readings[..i].any(before => reading.time < before.time) { return true }
+  }
+
+  false
+}
+
 // The numbers are few, so that readings often tie, and meet a limit or an end of the period.
 type Tick = Int where -8 <= it <= 8
 type Length = Int where 1 <= it <= 10
@@ -144,10 +152,14 @@ fn expect_same_as_model(readings: [Reading], terms: Terms, tampering: Tampering)
   if log != original or given is none { reasons.push(:log_not_clean) }
   if model_period(good, terms) is none { reasons.push(:no_period) }
   for i, own in terms.sensors {
+    if model_period(good, terms) is none { break }
     totals = report.sensors[i].totals
     if totals.too_cold > own.allowances.too_cold { reasons.push(:too_cold(own.sensor)) }
     if totals.too_warm > own.allowances.too_warm { reasons.push(:too_warm(own.sensor)) }
     if totals.silent > own.allowances.silent { reasons.push(:silent(own.sensor)) }
+
+    own_readings = good.filter(reading => reading.sensor == own.sensor)
+    if is_out_of_order(own_readings) { reasons.push(:out_of_order(own.sensor)) }
   }
 
   expect report.reasons == reasons and report.passes() == reasons.is_empty()

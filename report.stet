@@ -1,5 +1,6 @@
 // Judges a load by the good part of its log. This module never sees the key.
 import ./coldchain { Entry, Verdict }
+import ./course { Course, course_of, is_course_of }
 import ./period as periods { Period, period_of }
 import ./sensor as one_sensor { SensorReport, Totals, adds_up, blank_report, is_true_to, judge }
 import ./tags { Reading }
@@ -18,10 +19,18 @@ pub type Report {
   pub readonly reasons: List<Reason>,
 }
 
-// The last three name a sensor that's over that allowance.
-pub type Reason = log_not_clean | no_period | too_cold(u64) | too_warm(u64) | silent(u64)
+// All but the first two name a sensor.
+pub type Reason =
+  | log_not_clean
+  | no_period
+  // It's over that allowance.
+  | too_cold(u64)
+  | too_warm(u64)
+  | silent(u64)
+  // One of its readings has an earlier time than one that was recorded before it.
+  | out_of_order(u64)
 
-// Whether the log is clean, there's a period, and no sensor is over an allowance.
+// Whether the log is clean, there's a period, and no sensor gives a reason to fail.
 pub fn Report.passes(self) -> Bool { @reasons.is_empty() }
 
 // `good` is the entries that the verdict marks good.
@@ -29,28 +38,31 @@ pub fn report_on(terms: Terms, verdict: Verdict, good: [Entry]) -> Report {
   proved require are_distinct(terms.sensors)
 
   period = period_of(terms, good)
-  (sensors, not_in_terms) = survey(period, terms.reach, terms.sensors, good)
-  reasons = reasons_to_fail(terms.sensors, verdict, period, sensors)
+  (sensors, courses, not_in_terms) = survey(period, terms.reach, terms.sensors, good)
+  reasons = reasons_to_fail(terms.sensors, verdict, period, sensors, courses)
   Report { verdict, period, sensors, not_in_terms, reasons }
 }
 
-// Returns a report on each sensor that's in the terms, and the numbers of the others.
+// Returns the report and the course of each sensor that's in the terms, and the numbers of the
+// others.
 fn survey(
   period: Period?,
   reach: Duration,
   named: [SensorTerms],
   good: [Entry],
-) -> (List<SensorReport>, List<u64>) {
+) -> (List<SensorReport>, List<Course>, List<u64>) {
   proved require are_distinct(named)
 
-  claim result.0.size == named.size
+  claim result.0.size == named.size and result.1.size == named.size
   claim every i, own in named { is_report_on(result.0[i], period, reach, own, good) }
+  claim every i, own in named { is_course_of(result.1[i], readings_of(good, own.sensor)) }
 
-  claim lists_the_others(result.1, named, good)
+  claim lists_the_others(result.2, named, good)
 
-  var unjudged = readings_by_sensor(good), sensors = List<SensorReport>()
+  var unjudged = readings_by_sensor(good), sensors = List<SensorReport>(), courses = List<Course>()
   for done, own in named {
-    invariant sensors.size == done
+    invariant sensors.size == done and courses.size == done
+    invariant every i in 0..done { is_course_of(courses[i], readings_of(good, named[i].sensor)) }
     invariant every i in 0..done { is_report_on(sensors[i], period, reach, named[i], good) }
     invariant every i in done..named.size {
       (unjudged.get(named[i].sensor) else []) == readings_of(good, named[i].sensor)
@@ -61,13 +73,14 @@ fn survey(
     }
 
     readings = unjudged.swap_remove(own.sensor) else []
+    courses.push(course_of(readings))
     sensors.push(match period {
       some(judged) => judge(judged, reach, own, readings)
       none => blank_report(own.sensor)
     })
   }
 
-  (sensors, unjudged.keys().sorted())
+  (sensors, courses, unjudged.keys().sorted())
 }
 
 fn readings_by_sensor(entries: [Entry]) -> Map<u64, List<Reading>> {
@@ -92,21 +105,23 @@ fn reasons_to_fail(
   verdict: Verdict,
   period: Period?,
   sensors: [SensorReport],
+  courses: [Course],
 ) -> List<Reason> {
-  proved require sensors.size == named.size
+  proved require sensors.size == named.size, courses.size == named.size
 
   claim result.is_empty()
-    == (verdict.is_clean()
-      and period is not none
-      and every i, own in named { is_allowed(sensors[i].totals, own.allowances) })
+    == (verdict.is_clean() and period is not none and every i, own in named {
+      is_allowed(sensors[i].totals, own.allowances) and not courses[i].is_out_of_order
+    })
 
   var reasons: List<Reason> = if verdict.is_clean() { [] } else { [:log_not_clean] }
-  if period is none { reasons.push(:no_period) }
+  if period is none { return reasons + [:no_period] }
   for done, own in named {
     totals = sensors[done].totals
     if totals.too_cold > own.allowances.too_cold { reasons.push(:too_cold(own.sensor)) }
     if totals.too_warm > own.allowances.too_warm { reasons.push(:too_warm(own.sensor)) }
     if totals.silent > own.allowances.silent { reasons.push(:silent(own.sensor)) }
+    if courses[done].is_out_of_order { reasons.push(:out_of_order(own.sensor)) }
   }
 
   reasons

@@ -116,12 +116,12 @@ test "under another key, the sensor is silent" {
 
 test "readings are judged by their times, and the worst of a tie counts" {
   harmless = inspected(six_readings().reversed() + [reading_at(at(8, 30), 4_000)])
-  expect harmless.sensors == [figures_of_six()] and harmless.passes()
+  expect harmless.sensors == [figures_of_six()] and harmless.reasons == [:out_of_order(1)]
 
   cold = inspected(six_readings().reversed() + [reading_at(at(8, 30), 1_000)])
   totals = totals_of(in_range: 50m, too_cold: 10m)
   expect cold.sensors == [figures(totals, 1_000, 11_800, [stretch(30, 40, :too_cold(1_000))])]
-  expect cold.reasons == [:too_cold(1)]
+  expect cold.reasons == [:too_cold(1), :out_of_order(1)]
 }
 
 test "each sensor is judged alone, and those that aren't in the terms are only listed" {
@@ -192,15 +192,17 @@ fn untimed_figures_of_six() -> SensorReport {
 }
 
 test "with neither time, the period runs from the earliest reading to just past the latest" {
-  readings = each(six_readings(), six_readings().reversed())
+  is_reversed = each(false, true)
+  readings = if is_reversed { six_readings().reversed() } else { six_readings() }
+  reasons: List<Reason> = if is_reversed { [:out_of_order(1)] } else { [] }
   report = inspected(readings, untimed())
   expect report.period == period_of_six() and report.sensors == [untimed_figures_of_six()]
-  expect report.passes()
+  expect report.reasons == reasons
 
   (log, _) = write_log(sample_key(), trip, readings)
   unsealed = inspect(sample_key(), trip, log, none, untimed())
   expect unsealed.period == report.period and unsealed.sensors == report.sensors
-  expect unsealed.reasons == [:log_not_clean]
+  expect unsealed.reasons == [Reason.log_not_clean] + reasons
 }
 
 test "with only a start, the log supplies the end" {
@@ -314,7 +316,8 @@ test "a load fails if its clock is reset, which puts its hot readings before the
   readings = series(at(8, 0), [4_000; 6]) + series(Moment.epoch(), [30_000; 60])
   open_ended = inspected(readings, Terms { ..untimed(), start: at(8, 0) })
   expect open_ended.sensors == [figures(totals_of(in_range: 50m + 1us), 4_000, 4_000, [])]
-  expect not open_ended.passes() and not inspected(readings).passes()
+  expect open_ended.reasons == [:out_of_order(1)]
+    and inspected(readings).reasons == [:out_of_order(1)]
 }
 
 test "a load fails if its clock is put back, so that earlier readings cut its hot ones short" {
@@ -328,5 +331,39 @@ test "a load fails if its clock is put back, so that earlier readings cut its ho
   for edit reading in readings[18..] { reading.time -= 61m }
   report = inspected(readings, terms)
   expect report.sensors[0].totals == totals_of(in_range: 354m, too_warm: 6m)
-  expect not report.passes()
+  expect report.reasons == [:out_of_order(1)]
+}
+
+test "equal times are in order, and a microsecond earlier isn't" {
+  var readings = six_readings()
+  readings.insert(4, reading_at(at(8, 30), 4_000))
+  report = inspected(readings)
+  expect report.sensors == [figures_of_six()] and report.passes()
+
+  readings[4].time -= 1us
+  expect inspected(readings).reasons == [:out_of_order(1)]
+}
+
+test "each sensor has its own order, which only matters if it's in the terms" {
+  second = List.filled_by(4, i => reading_at(at(8, 15 * i), 4_000, sensor: 2))
+  both = sample_terms([chilled(1), chilled(2)])
+  expect inspected(six_readings() + second, both).passes()
+  expect inspected(six_readings() + second.reversed(), both).reasons == [:out_of_order(2)]
+
+  other = [reading_at(at(8, 10), 4_000, sensor: 9), reading_at(at(8, 0), 4_000, sensor: 9)]
+  expect inspected(six_readings() + other).passes()
+}
+
+test "only a good reading can be out of order" {
+  var (log, seal) = write_log(sample_key(), trip, six_readings())
+  log[5].reading.time = at(7, 0)
+  report = inspect(sample_key(), trip, log, seal, sample_terms())
+  expect report.reasons == [:log_not_clean, :silent(1)]
+}
+
+test "a clock that slips back by no more than the gap between readings goes unnoticed" {
+  var readings = six_readings()
+  slip = each(1us, 10m)
+  for edit reading in readings[4..] { reading.time -= slip }
+  expect inspected(readings, untimed()).passes()
 }

@@ -116,6 +116,7 @@ fn describe_reason(reason: Reason) -> Text {
     :too_cold(sensor) => "sensor {sensor} was too cold for too long"
     :too_warm(sensor) => "sensor {sensor} was too warm for too long"
     :silent(sensor) => "sensor {sensor} was silent for too long"
+    :out_of_order(sensor) => "sensor {sensor}'s readings aren't in time order"
   }
 }
 

@@ -129,7 +129,13 @@ pub type Report {
   pub readonly not_in_terms: List<u64>,
   pub readonly reasons: List<Reason>,
 }
-pub type Reason = log_not_clean | no_period | too_cold(u64) | too_warm(u64) | silent(u64)
+pub type Reason =
+  | log_not_clean
+  | no_period
+  | too_cold(u64)
+  | too_warm(u64)
+  | silent(u64)
+  | out_of_order(u64)
 pub fn Report.passes(self) -> Bool
 
 period.stet

@@ -1,6 +1,8 @@
 // Inspects ten million readings, from ten sensors and from a thousand, with the period given and
 // with it left out. It expects each inspection to take less than a minute.
-import coldchain { Allowances, Entry, Key, Logger, Period, Reading, SensorTerms, Terms, Totals }
+import coldchain {
+  Allowances, Entry, Key, Logger, Period, Reading, Reason, SensorTerms, Terms, Totals,
+}
 
 const count = 10_000_000
 const trip = "load 4411"
@@ -66,7 +68,12 @@ fn is_judged_in_time(sensors: Int, stride: Int, is_given: Bool) -> Bool {
   report = coldchain.inspect(key, trip, log, logger.seal(), terms)
   took = Clock.monotonic() - began
 
-  is_right = report.passes()
+  var reasons = List<Reason>()
+  for own in terms.sensors {
+    if stride != 1 { reasons.push(:out_of_order(own.sensor)) }
+  }
+
+  is_right = report.reasons == reasons
     and report.period == period
     and report.sensors.size == sensors
     and report.sensors.all(own => own.totals == totals and own.stretches.size == stretches)

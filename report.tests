@@ -367,3 +367,26 @@ test "a clock that slips back by no more than the gap between readings goes unno
   for edit reading in readings[4..] { reading.time -= slip }
   expect inspected(readings, untimed()).passes()
 }
+
+test "with no end given, a load fails if it's still hot when the log stops" {
+  readings = series(at(8, 0), [4_000, 4_000, 30_000])
+  report = inspected(readings, untimed())
+  expect report.sensors[0].totals == totals_of(in_range: 20m, too_warm: 1us)
+  expect not report.passes()
+
+  tied = inspected(readings + [reading_at(at(8, 20), 4_000)], untimed())
+  expect not tied.passes()
+
+  alone = inspected([reading_at(at(8, 0), 30_000)], untimed())
+  expect not alone.passes()
+}
+
+test "so it does if a sensor is too cold at its own last reading, before the others stop" {
+  second = [reading_at(at(8, 0), 4_000, sensor: 2), reading_at(at(8, 15), 1_900, sensor: 2)]
+  var terms = untimed([chilled(1), chilled(2)])
+  terms.sensors[1].allowances.too_cold = 10m
+
+  report = inspected(series(at(8, 0), [4_000; 3]) + second, terms)
+  expect report.sensors[1].totals == totals_of(in_range: 15m, too_cold: 5m + 1us)
+  expect not report.passes()
+}

@@ -17,12 +17,12 @@ fn lenient(sensor: u64) -> SensorTerms {
   SensorTerms { ..chilled(sensor), allowances }
 }
 
-// Sensor 1's readings. Each is some minutes after the one before, and the first after 08:00.
-fn drawn_readings(steps: [(Minutes, Degrees)]) -> List<Reading> {
+// Each reading is some minutes after the one before, and the first after 08:00.
+fn drawn_readings(steps: [(Minutes, Degrees)], sensor: u64 = 1) -> List<Reading> {
   var time = at(8, 0), readings = List<Reading>()
   for (minutes, degrees) in steps {
     time += minutes * 1m
-    readings.push(reading_at(time, degrees * 1_000))
+    readings.push(reading_at(time, degrees * 1_000, sensor))
   }
 
   readings
@@ -40,5 +40,22 @@ test "a load that passes shows every reading that was taken since the start, wha
   if report.passes() {
     expect report.sensors[0].extremes is some(extremes)
       and readings.all(reading => extremes.lowest <= reading.millidegrees <= extremes.highest)
+  }
+}
+
+test "a load that passes with no end given is no colder or warmer for any later delivery" (
+  first: List<(Minutes, Degrees)>,
+  second: List<(Minutes, Degrees)>,
+  delay: Minutes,
+) {
+  readings = drawn_readings(first) + drawn_readings(second, sensor: 2)
+  terms = Terms { reach: 15m, sensors: [lenient(1), lenient(2)] }
+  report = inspected(readings, terms)
+  if report.passes() and report.period is some(period) {
+    delivered = inspected(readings, Terms { ..terms, end: period.end + delay * 1m })
+    for i, own in report.sensors {
+      totals = delivered.sensors[i].totals
+      expect totals.too_cold == own.totals.too_cold and totals.too_warm == own.totals.too_warm
+    }
   }
 }

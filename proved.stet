@@ -503,6 +503,30 @@ pub proof fn passing_load_is_in_time_order(
   }
 }
 
+// If a load passes with no end given, each reading of its terms' sensors is within the limits, or
+// else that sensor has a reading with a later time.
+pub proof fn passing_load_was_last_seen_in_range(
+  key: Key,
+  trip: Str,
+  log: [Entry],
+  seal: Seal?,
+  terms: Terms,
+  which: Size,
+  at: Size,
+) {
+  require terms.end is none, which < terms.sensors.size, at < log.size
+  require log[at].reading.sensor == terms.sensors[which].sensor
+
+  spec own = terms.sensors[which]
+  spec reading = log[at].reading
+
+  claim if inspect(key, trip, log, seal, terms) returns report and report.passes() {
+    own.lowest <= reading.millidegrees <= own.highest or any other in log {
+      other.reading.sensor == own.sensor and other.reading.time > reading.time
+    }
+  }
+}
+
 // Two chains that have the same tag before some position are the same up to it.
 proof fn chains_met_all_along(
   key: Key,

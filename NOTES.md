@@ -20,9 +20,9 @@ None.
 14. Each sensor's four totals add up to exactly the period, or are all zero if there's none. Its stretches never overlap, and those of each kind add up to that kind's total.
 15. No time is counted as in range unless a good reading within the limits covers it.
 16. Terms that give both times have just that period, whatever the log holds. Only they can be refused for their period.
-17. A period that's found gives the same report as if the terms had given it.
+17. A period that's found gives the same report as if the terms had given it, except that only with no end given can a sensor have stopped out of range.
 18. A load with no period never passes.
-19. A load never passes if a sensor in its terms is out of order.
+19. A load never passes if a sensor in its terms is out of order, or has stopped out of range.
 
 ## Other rules
 - A trip survives a restart only if its host has a safe place. A host with none starts a new trip.

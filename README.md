@@ -99,14 +99,15 @@ Leave out `start`, `end` or both, as in `Terms { reach: 15m, sensors }`, and the
 - A sensor's readings with the same time cover it together. It's too cold if any of them is, and otherwise too warm if any is.
 
 ### What fails a load whatever its allowances
-If there's a period, a sensor in the terms also fails the load when it's:
-- **Out of order.** One of its good readings has an earlier time than another that was recorded before it, even outside the period. Equal times are fine. A log can't tell a late reading from a clock that went back, which could hide an excursion.
+If there's a period, a sensor in the terms also fails the load in these cases:
+- **It's out of order.** One of its good readings has an earlier time than another that was recorded before it, even outside the period. Equal times are fine. A log can't tell a late reading from a clock that went back, which could hide an excursion.
+- **It has stopped out of range.** The terms give no end, and any of its good readings at its own latest time is too cold or too warm. Nobody knows how long it stayed that way. Terms that give an end never get this reason.
 
 ### The report
 | Ask | For |
 |-|-|
-| `passes()` | Whether the log is clean, there's a period, and no sensor is over an allowance or out of order. A total that equals its allowance isn't over |
-| `reasons` | Every reason that it doesn't pass: first `:log_not_clean`, then `:no_period`, and then, sensor by sensor, `:too_cold(sensor)`, `:too_warm(sensor)`, `:silent(sensor)` and `:out_of_order(sensor)`. With no period, no sensor gives a reason |
+| `passes()` | Whether the log is clean, there's a period, and no sensor is over an allowance or in one of the cases above. A total that equals its allowance isn't over |
+| `reasons` | Every reason that it doesn't pass: first `:log_not_clean`, then `:no_period`, and then, sensor by sensor, `:too_cold(sensor)`, `:too_warm(sensor)`, `:silent(sensor)`, `:out_of_order(sensor)` and `:stopped_out_of_range(sensor)`. With no period, no sensor gives a reason |
 | `verdict` | What `verify` says of the log |
 | `period` | The `start` and `end` that were judged, whether they were given or found, or none if there's no period |
 | `sensors` | A `SensorReport` for each sensor, in the terms' order |
@@ -176,9 +177,9 @@ And for all terms too:
 - Terms are refused exactly when they have a fault that "The terms" lists. The refusal gives the first kind that applies, and any sensor that it names has that fault.
 - A report's verdict is the one that `verify` gives.
 - The report's period has each time that the terms give, and takes a missing one from the good readings of the terms' sensors, as described above. There's no period exactly when no reading supplies a missing time, or the end wouldn't be after the start.
-- A period that's found gives the same report as if the terms had given it.
+- A period that's found gives the same report as if the terms had given it, except that only terms with no end get `:stopped_out_of_range`.
 - With neither time given, every good reading of the terms' sensors counts toward its sensor's `extremes`, unless it's at the last time that a `Moment` can hold.
-- A load passes exactly when its log is clean, it has a period, and no sensor in the terms is over an allowance or out of order. Which reasons are given when it fails, and their order, is only tested.
+- A load passes exactly when its log is clean, it has a period, and no sensor in the terms is over an allowance, is out of order or has stopped out of range. Which reasons are given when it fails, and their order, is only tested.
 - A reading that isn't good has no effect on the period, or on any total, stretch, temperature or list of sensors.
 - Each sensor's four totals add up to exactly the period, and its stretches of each kind add up to that kind's total. With no period, its totals are zero, and it has no stretches and no `extremes`.
 - A sensor's stretches are in order and inside the period. They never overlap, and two of one kind never touch.
@@ -199,7 +200,7 @@ These are proved **unless SipHash was beaten.** That means that two of the messa
 proved.stet has the laws that span the logger and the verifier, and those about inspections.
 
 ### Where the proofs stop
-- They say nothing of the load's temperature outside the report's period. With no end given, the latest reading counts for just one microsecond, so a load can pass even if that reading is far too warm or cold. Check its `extremes`.
+- They say nothing of the load's temperature outside the report's period.
 - They assume that SipHash's tags are too hard to forge or to make collide without the key, and that Stet's `siphash` keeps its own claim.
 - They take it that a trip has one Logger at a time, that its name is used once with a key, and that the host hands back what it stored. Storage is the host's job, and so is the order of its writes.
 - They cover each restart by itself, given the latest checkpoint. `resume` can't tell that a checkpoint is an old one, or that the trip's logger is still in use.

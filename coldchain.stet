@@ -10,7 +10,7 @@ pub module
 must be proved
 must only panic explicitly
 
-import ./course { goes_back }
+import ./course { goes_back, is_last_seen_in_range }
 import ./key as keys { keyed_hash }
 import ./period as periods { is_period_for }
 import ./report as reports { is_allowed, is_report_on, lists_the_others, readings_of, report_on }
@@ -351,14 +351,16 @@ pub fn inspect(key: Key, trip: Str, log: [Entry], seal: Seal?, terms: Terms) -> 
   }
 
   // The load passes exactly when the log is clean, there's a period, and no sensor is over an
-  // allowance or out of order.
+  // allowance, is out of order or has stopped out of range.
   claim if succeeds {
     result.passes()
       == (result.verdict.is_clean()
         and result.period is not none
         and every i, own in terms.sensors {
+          readings = readings_of(good_part(log, result.verdict), own.sensor)
           is_allowed(result.sensors[i].totals, own.allowances)
-            and not goes_back(readings_of(good_part(log, result.verdict), own.sensor))
+            and not goes_back(readings)
+            and (terms.end is not none or is_last_seen_in_range(readings, own))
         })
   }
 

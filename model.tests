@@ -100,6 +100,11 @@ fn is_out_of_order(readings: [Reading]) -> Bool {
   false
 }
 
+fn has_stopped_out_of_range(readings: [Reading], own: SensorTerms) -> Bool {
+  last = readings.filter(reading => readings.all(other => other.time <= reading.time))
+  kind_of(last.map(reading => reading.millidegrees), own) is :too_cold | :too_warm
+}
+
 // The numbers are few, so that readings often tie, and meet a limit or an end of the period.
 type Tick = Int where -8 <= it <= 8
 type Length = Int where 1 <= it <= 10
@@ -160,13 +165,19 @@ fn expect_same_as_model(readings: [Reading], terms: Terms, tampering: Tampering)
 
     own_readings = good.filter(reading => reading.sensor == own.sensor)
     if is_out_of_order(own_readings) { reasons.push(:out_of_order(own.sensor)) }
+    if terms.end is none and has_stopped_out_of_range(own_readings, own) {
+      reasons.push(:stopped_out_of_range(own.sensor))
+    }
   }
 
   expect report.reasons == reasons and report.passes() == reasons.is_empty()
 
   if report.period is some(period) {
     written_in = Terms { ..terms, start: period.start, end: period.end }
-    expect inspect(sample_key(), "load 4411", log, given, written_in) == report
+    again = inspect(sample_key(), "load 4411", log, given, written_in)
+    expect again.verdict == report.verdict and again.period == report.period
+    expect again.sensors == report.sensors and again.not_in_terms == report.not_in_terms
+    expect again.reasons == reasons.filter(reason => reason is not :stopped_out_of_range(_))
   }
 }
 

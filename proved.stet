@@ -380,7 +380,8 @@ pub proof fn only_good_readings_count(
   }
 }
 
-// Writing a report's period into the terms changes nothing in the report.
+// Writing a report's period into the terms changes nothing in the report, except that no sensor has
+// then stopped out of range.
 pub proof fn found_period_is_as_if_given(
   key: Key,
   trip: Str,
@@ -393,7 +394,13 @@ pub proof fn found_period_is_as_if_given(
       ..terms,
       start: period.start,
       end: period.end,
-    }) returns given and given == report
+    }) returns given
+      and given.verdict == report.verdict
+      and given.period == report.period
+      and given.sensors == report.sensors
+      and given.not_in_terms == report.not_in_terms
+      and given.reasons == report.reasons.filter(reason => reason is not :stopped_out_of_range(_))
+      and (terms.end is none or given == report)
   }
 }
 

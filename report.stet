@@ -29,6 +29,8 @@ pub type Reason =
   | silent(u64)
   // One of its readings has an earlier time than one that was recorded before it.
   | out_of_order(u64)
+  // The terms give no end, and it was too cold or too warm when it last read.
+  | stopped_out_of_range(u64)
 
 // Whether the log is clean, there's a period, and no sensor gives a reason to fail.
 pub fn Report.passes(self) -> Bool { @reasons.is_empty() }
@@ -39,7 +41,13 @@ pub fn report_on(terms: Terms, verdict: Verdict, good: [Entry]) -> Report {
 
   period = period_of(terms, good)
   (sensors, courses, not_in_terms) = survey(period, terms.reach, terms.sensors, good)
-  reasons = reasons_to_fail(terms.sensors, verdict, period, sensors, courses)
+  var reasons = reasons_to_fail(terms.sensors, verdict, period, sensors, courses)
+
+  // An end that's given settles how long a last reading counts for, so the allowances can judge it.
+  if terms.end is not none {
+    reasons.retain(reason => reason is not :stopped_out_of_range(_))
+  }
+
   Report { verdict, period, sensors, not_in_terms, reasons }
 }
 
@@ -55,14 +63,19 @@ fn survey(
 
   claim result.0.size == named.size and result.1.size == named.size
   claim every i, own in named { is_report_on(result.0[i], period, reach, own, good) }
-  claim every i, own in named { is_course_of(result.1[i], readings_of(good, own.sensor)) }
+  claim every i, own in named {
+    is_course_of(result.1[i], readings_of(good, own.sensor), own)
+  }
 
   claim lists_the_others(result.2, named, good)
 
   var unjudged = readings_by_sensor(good), sensors = List<SensorReport>(), courses = List<Course>()
   for done, own in named {
     invariant sensors.size == done and courses.size == done
-    invariant every i in 0..done { is_course_of(courses[i], readings_of(good, named[i].sensor)) }
+    invariant every i in 0..done {
+      is_course_of(courses[i], readings_of(good, named[i].sensor), named[i])
+    }
+
     invariant every i in 0..done { is_report_on(sensors[i], period, reach, named[i], good) }
     invariant every i in done..named.size {
       (unjudged.get(named[i].sensor) else []) == readings_of(good, named[i].sensor)
@@ -73,7 +86,7 @@ fn survey(
     }
 
     readings = unjudged.swap_remove(own.sensor) else []
-    courses.push(course_of(readings))
+    courses.push(course_of(readings, own))
     sensors.push(match period {
       some(judged) => judge(judged, reach, own, readings)
       none => blank_report(own.sensor)
@@ -109,10 +122,12 @@ fn reasons_to_fail(
 ) -> List<Reason> {
   proved require sensors.size == named.size, courses.size == named.size
 
-  claim result.is_empty()
-    == (verdict.is_clean() and period is not none and every i, own in named {
-      is_allowed(sensors[i].totals, own.allowances) and not courses[i].is_out_of_order
-    })
+  spec is_sound = verdict.is_clean() and period is not none and every i, own in named {
+    is_allowed(sensors[i].totals, own.allowances) and not courses[i].is_out_of_order
+  }
+
+  claim is_sound == every reason in result { reason is :stopped_out_of_range(_) }
+  claim result.is_empty() == (is_sound and every course in courses { not course.ends_out_of_range })
 
   var reasons: List<Reason> = if verdict.is_clean() { [] } else { [:log_not_clean] }
   if period is none { return reasons + [:no_period] }
@@ -122,6 +137,7 @@ fn reasons_to_fail(
     if totals.too_warm > own.allowances.too_warm { reasons.push(:too_warm(own.sensor)) }
     if totals.silent > own.allowances.silent { reasons.push(:silent(own.sensor)) }
     if courses[done].is_out_of_order { reasons.push(:out_of_order(own.sensor)) }
+    if courses[done].ends_out_of_range { reasons.push(:stopped_out_of_range(own.sensor)) }
   }
 
   reasons

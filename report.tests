@@ -238,7 +238,7 @@ test "the latest reading counts, for a microsecond" {
   totals = totals_of(in_range: 40m, too_warm: 10m + 1us)
   expect report.sensors
     == [figures(totals, 2_000, 30_000, [stretch(30, 40, :too_warm(11_800)), last])]
-  expect report.reasons == [:too_warm(1)]
+  expect report.reasons == [:too_warm(1), :stopped_out_of_range(1)]
 }
 
 test "the terms' sensors share the period that's found, and the others have no say in it" {
@@ -305,6 +305,7 @@ test "a period that's found never ends past the last time that a reading can hav
   expect report.period == Period { start: first, end: last }
   expect report.sensors[0].totals == totals_of(in_range: 15m, silent: last - first - 15m)
   expect report.sensors[0].extremes == Extremes { lowest: 4_000, highest: 4_000 }
+  expect report.reasons == [:silent(1), :out_of_order(1), :stopped_out_of_range(1)]
 }
 
 // A reading every ten minutes from `first`.
@@ -372,13 +373,13 @@ test "with no end given, a load fails if it's still hot when the log stops" {
   readings = series(at(8, 0), [4_000, 4_000, 30_000])
   report = inspected(readings, untimed())
   expect report.sensors[0].totals == totals_of(in_range: 20m, too_warm: 1us)
-  expect not report.passes()
+  expect report.reasons == [:stopped_out_of_range(1)]
 
   tied = inspected(readings + [reading_at(at(8, 20), 4_000)], untimed())
-  expect not tied.passes()
+  expect tied.reasons == [:stopped_out_of_range(1)]
 
   alone = inspected([reading_at(at(8, 0), 30_000)], untimed())
-  expect not alone.passes()
+  expect alone.reasons == [:stopped_out_of_range(1)]
 }
 
 test "so it does if a sensor is too cold at its own last reading, before the others stop" {
@@ -388,5 +389,32 @@ test "so it does if a sensor is too cold at its own last reading, before the oth
 
   report = inspected(series(at(8, 0), [4_000; 3]) + second, terms)
   expect report.sensors[1].totals == totals_of(in_range: 15m, too_cold: 5m + 1us)
-  expect not report.passes()
+  expect report.reasons == [:stopped_out_of_range(2)]
+}
+
+test "a load hasn't stopped out of range if it's last seen within its limits, or an end is given" {
+  expect inspected(series(at(8, 0), [4_000, 4_000, each(2_000, 8_000)]), untimed()).passes()
+  expect inspected(series(at(8, 0), [4_000, 4_000, 30_000, 4_000]), untimed()).passes()
+
+  hot = series(at(8, 0), [4_000, 4_000, 30_000])
+  expect inspected(hot, Terms { ..untimed(), end: at(8, 25) }).passes()
+}
+
+test "a sensor has stopped out of range even if its last reading is before the period" {
+  readings = [reading_at(at(7, 0), 30_000, sensor: 2)] + six_readings()
+  report = inspected(readings, Terms { ..untimed([chilled(1), chilled(2)]), start: at(8, 0) })
+  expect report.reasons == [:silent(2), :stopped_out_of_range(2)]
+}
+
+test "a sensor's reasons come in one order, and it gives none if there's no period" {
+  readings = [reading_at(at(8, 40), 30_000), reading_at(at(8, 0), 1_000)]
+  var terms = untimed()
+  terms.sensors[0].allowances.too_warm = 0s
+
+  report = inspected(readings, terms)
+  expect report.sensors[0].totals == totals_of(too_cold: 15m, too_warm: 1us, silent: 25m)
+  expect report.reasons
+    == [:too_cold(1), :too_warm(1), :silent(1), :out_of_order(1), :stopped_out_of_range(1)]
+
+  expect_no_period(inspected(readings, Terms { ..terms, start: at(9, 0) }))
 }

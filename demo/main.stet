@@ -117,6 +117,7 @@ fn describe_reason(reason: Reason) -> Text {
     :too_warm(sensor) => "sensor {sensor} was too warm for too long"
     :silent(sensor) => "sensor {sensor} was silent for too long"
     :out_of_order(sensor) => "sensor {sensor}'s readings aren't in time order"
+    :stopped_out_of_range(sensor) => "sensor {sensor} was out of range when it last read"
   }
 }
 

@@ -136,6 +136,7 @@ pub type Reason =
   | too_warm(u64)
   | silent(u64)
   | out_of_order(u64)
+  | stopped_out_of_range(u64)
 pub fn Report.passes(self) -> Bool
 
 period.stet

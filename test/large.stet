@@ -71,6 +71,7 @@ fn is_judged_in_time(sensors: Int, stride: Int, is_given: Bool) -> Bool {
   var reasons = List<Reason>()
   for own in terms.sensors {
     if stride != 1 { reasons.push(:out_of_order(own.sensor)) }
+    if not is_given { reasons.push(:stopped_out_of_range(own.sensor)) }
   }
 
   is_right = report.reasons == reasons

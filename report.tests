@@ -418,3 +418,22 @@ test "a sensor's reasons come in one order, and it gives none if there's no peri
 
   expect_no_period(inspected(readings, Terms { ..terms, start: at(9, 0) }))
 }
+
+// Sensors 1 and 2, which may each be silent for twenty minutes.
+fn patient_terms() -> Terms {
+  var terms = untimed([chilled(1), chilled(2)])
+  for edit own in terms.sensors { own.allowances.silent = 20m }
+  terms
+}
+
+test "a sensor that never read fails, even if the period is shorter than its allowance" {
+  readings = series(at(8, 0), [4_000, 4_000])
+  expect inspected(readings, patient_terms()).reasons == [:silent(2)]
+  expect inspected(readings + [reading_at(at(8, 10), 4_000, sensor: 2)], patient_terms()).passes()
+}
+
+test "so does every sensor of an empty log, if there's a period" {
+  timed = Terms { ..patient_terms(), start: at(8, 0), end: at(8, 20) }
+  expect inspected([], timed).reasons == [:silent(1), :silent(2)]
+  expect inspected([], patient_terms()).reasons == [:no_period]
+}

@@ -534,6 +534,26 @@ pub proof fn passing_load_was_last_seen_in_range(
   }
 }
 
+// If a load passes, each sensor in its terms has a reading that reaches into the period.
+pub proof fn passing_load_was_measured(
+  key: Key,
+  trip: Str,
+  log: [Entry],
+  seal: Seal?,
+  terms: Terms,
+  which: Size,
+) {
+  require which < terms.sensors.size
+
+  claim if inspect(key, trip, log, seal, terms) returns report and report.passes() {
+    report.period is some(period) and any entry in log {
+      entry.reading.sensor == terms.sensors[which].sensor
+        and entry.reading.time < period.end
+        and period.start - entry.reading.time < terms.reach
+    }
+  }
+}
+
 // Two chains that have the same tag before some position are the same up to it.
 proof fn chains_met_all_along(
   key: Key,

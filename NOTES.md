@@ -22,7 +22,7 @@ None.
 16. Terms that give both times have just that period, whatever the log holds. Only they can be refused for their period.
 17. A period that's found gives the same report as if the terms had given it, except that only with no end given can a sensor have stopped out of range.
 18. A load with no period never passes.
-19. A load never passes if a sensor in its terms is out of order, or has stopped out of range.
+19. A load never passes if a sensor in its terms is out of order, has stopped out of range, or is silent for the whole period.
 
 ## Other rules
 - A trip survives a restart only if its host has a safe place. A host with none starts a new trip.

@@ -100,6 +100,7 @@ Leave out `start`, `end` or both, as in `Terms { reach: 15m, sensors }`, and the
 
 ### What fails a load whatever its allowances
 If there's a period, a sensor in the terms also fails the load in these cases:
+- **It's silent for the whole period,** whether that was given or found. The reason is `:silent`, as when it's over that allowance.
 - **It's out of order.** One of its good readings has an earlier time than another that was recorded before it, even outside the period. Equal times are fine. A log can't tell a late reading from a clock that went back, which could hide an excursion.
 - **It has stopped out of range.** The terms give no end, and any of its good readings at its own latest time is too cold or too warm. Nobody knows how long it stayed that way. Terms that give an end never get this reason.
 
@@ -179,7 +180,7 @@ And for all terms too:
 - The report's period has each time that the terms give, and takes a missing one from the good readings of the terms' sensors, as described above. There's no period exactly when no reading supplies a missing time, or the end wouldn't be after the start.
 - A period that's found gives the same report as if the terms had given it, except that only terms with no end get `:stopped_out_of_range`.
 - With neither time given, every good reading of the terms' sensors counts toward its sensor's `extremes`, unless it's at the last time that a `Moment` can hold.
-- A load passes exactly when its log is clean, it has a period, and no sensor in the terms is over an allowance, is out of order or has stopped out of range. Which reasons are given when it fails, and their order, is only tested.
+- A load passes exactly when its log is clean, it has a period, and no sensor in the terms is over an allowance, is silent for the whole period, is out of order or has stopped out of range. Which reasons are given when it fails, and their order, is only tested.
 - A reading that isn't good has no effect on the period, or on any total, stretch, temperature or list of sensors.
 - Each sensor's four totals add up to exactly the period, and its stretches of each kind add up to that kind's total. With no period, its totals are zero, and it has no stretches and no `extremes`.
 - A sensor's stretches are in order and inside the period. They never overlap, and two of one kind never touch.

@@ -351,14 +351,14 @@ pub fn inspect(key: Key, trip: Str, log: [Entry], seal: Seal?, terms: Terms) -> 
   }
 
   // The load passes exactly when the log is clean, there's a period, and no sensor is over an
-  // allowance, is out of order or has stopped out of range.
+  // allowance, is silent throughout, is out of order or has stopped out of range.
   claim if succeeds {
     result.passes()
       == (result.verdict.is_clean()
-        and result.period is not none
+        and result.period is some(period)
         and every i, own in terms.sensors {
           readings = readings_of(good_part(log, result.verdict), own.sensor)
-          is_allowed(result.sensors[i].totals, own.allowances)
+          is_allowed(result.sensors[i].totals, own.allowances, period)
             and not goes_back(readings)
             and (terms.end is not none or is_last_seen_in_range(readings, own))
         })

@@ -161,7 +161,10 @@ fn expect_same_as_model(readings: [Reading], terms: Terms, tampering: Tampering)
     totals = report.sensors[i].totals
     if totals.too_cold > own.allowances.too_cold { reasons.push(:too_cold(own.sensor)) }
     if totals.too_warm > own.allowances.too_warm { reasons.push(:too_warm(own.sensor)) }
-    if totals.silent > own.allowances.silent { reasons.push(:silent(own.sensor)) }
+    is_always_silent = totals == totals_of(silent: totals.silent)
+    if totals.silent > own.allowances.silent or is_always_silent {
+      reasons.push(:silent(own.sensor))
+    }
 
     own_readings = good.filter(reading => reading.sensor == own.sensor)
     if is_out_of_order(own_readings) { reasons.push(:out_of_order(own.sensor)) }

@@ -26,6 +26,7 @@ pub type Reason =
   // It's over that allowance.
   | too_cold(u64)
   | too_warm(u64)
+  // It's over that allowance, or is silent for the whole period.
   | silent(u64)
   // One of its readings has an earlier time than one that was recorded before it.
   | out_of_order(u64)
@@ -122,20 +123,23 @@ fn reasons_to_fail(
 ) -> List<Reason> {
   proved require sensors.size == named.size, courses.size == named.size
 
-  spec is_sound = verdict.is_clean() and period is not none and every i, own in named {
-    is_allowed(sensors[i].totals, own.allowances) and not courses[i].is_out_of_order
+  spec is_sound = verdict.is_clean() and period is some(whole) and every i, own in named {
+    is_allowed(sensors[i].totals, own.allowances, whole) and not courses[i].is_out_of_order
   }
 
   claim is_sound == every reason in result { reason is :stopped_out_of_range(_) }
   claim result.is_empty() == (is_sound and every course in courses { not course.ends_out_of_range })
 
   var reasons: List<Reason> = if verdict.is_clean() { [] } else { [:log_not_clean] }
-  if period is none { return reasons + [:no_period] }
+  judged = period else return reasons + [:no_period]
   for done, own in named {
     totals = sensors[done].totals
     if totals.too_cold > own.allowances.too_cold { reasons.push(:too_cold(own.sensor)) }
     if totals.too_warm > own.allowances.too_warm { reasons.push(:too_warm(own.sensor)) }
-    if totals.silent > own.allowances.silent { reasons.push(:silent(own.sensor)) }
+    if totals.silent > own.allowances.silent or totals.silent == judged.end - judged.start {
+      reasons.push(:silent(own.sensor))
+    }
+
     if courses[done].is_out_of_order { reasons.push(:out_of_order(own.sensor)) }
     if courses[done].ends_out_of_range { reasons.push(:stopped_out_of_range(own.sensor)) }
   }
@@ -157,6 +161,7 @@ pub spec fn is_report_on(
   report.sensor == own.sensor
     and if period is some(judged) {
       adds_up(report, judged.start, judged.end)
+        and (report.extremes is none) == (report.totals.silent == judged.end - judged.start)
         and is_true_to(report, readings_of(entries, own.sensor), judged, reach, own)
     } else {
       report.totals == Totals { in_range: 0s, too_cold: 0s, too_warm: 0s, silent: 0s }
@@ -169,10 +174,12 @@ pub spec fn readings_of(entries: [Entry], sensor: u64) -> [Reading] {
   entries.filter(entry => entry.reading.sensor == sensor).map(entry => entry.reading)
 }
 
-pub spec fn is_allowed(totals: Totals, allowances: Allowances) -> Bool {
+// No allowance covers silence for the whole period.
+pub spec fn is_allowed(totals: Totals, allowances: Allowances, period: Period) -> Bool {
   totals.too_cold <= allowances.too_cold
     and totals.too_warm <= allowances.too_warm
     and totals.silent <= allowances.silent
+    and totals.silent.micros() != period.end.micros() - period.start.micros()
 }
 
 // Whether `others` is the sensors that have entries but aren't in the terms, lowest first.

@@ -437,3 +437,10 @@ test "so does every sensor of an empty log, if there's a period" {
   expect inspected([], timed).reasons == [:silent(1), :silent(2)]
   expect inspected([], patient_terms()).reasons == [:no_period]
 }
+
+test "a sensor whose readings all miss the period fails, unless one covers a microsecond of it" {
+  var terms = sample_terms()
+  terms.sensors[0].allowances.silent = 24h
+  expect inspected([reading_at(each(at(7, 45), at(9, 0)), 4_000)], terms).reasons == [:silent(1)]
+  expect inspected([reading_at(each(at(7, 45) + 1us, at(9, 0) - 1us), 4_000)], terms).passes()
+}

@@ -44,6 +44,7 @@ pub fn judge(
 ) -> SensorReport {
   claim result.sensor == own.sensor
   claim adds_up(result, period.start, period.end)
+  claim (result.extremes is none) == (result.totals.silent == period.end - period.start)
   claim is_true_to(result, old readings, period, reach, own)
 
   readings.sort_by_int(reading => reading.time.micros())
@@ -56,6 +57,7 @@ pub fn judge(
     // The report is right about the period up to `counted_to`.
     invariant report.sensor == own.sensor
       and adds_up(report, period.start, counted_to)
+      and (report.extremes is none) == (report.totals.silent == counted_to - period.start)
       and follows(report.stretches, given, reach, own, period.start, counted_to)
       and are_extremes(report.extremes, given, reach, period.start, counted_to)
 
@@ -120,6 +122,7 @@ fn SensorReport.count(edit self, start: Moment, end: Moment, problem: Problem?) 
   proved require start < end
 
   claim @sensor == old @sensor and @extremes == old @extremes
+  claim @totals.silent == old @totals.silent + if problem == :silent { end - start } else { 0s }
   claim is_extended(old @stretches, @stretches, start, end, problem)
   claim every first: Moment {
     if adds_up(old self, first, start) { adds_up(self, first, end) }

@@ -7,6 +7,8 @@ data Stored { log: List<Entry> = [], seal: Seal? = none }
 type PowerCut {}
 
 type Host {
+  // Which sample key it has.
+  key: u8 = 0,
   // The safe place.
   kept: Checkpoint? = none,
   // By the trip's name.
@@ -57,7 +59,7 @@ fn Host.finish(edit self, trip: Str, take logger: Logger, readings: [Reading]) {
 
 fn Host.carry(edit self, load: Str, readings: [Reading]) {
   if @kept is some(checkpoint) {
-    match take resume(sample_key(), load, @stored_for(load).log, checkpoint) {
+    match take resume(sample_key(@key), load, @stored_for(load).log, checkpoint) {
       :carry_on(logger, missing) => {
         if missing is some(entry) { @store_entry(load, entry) }
         return @finish(load, logger, readings)
@@ -67,7 +69,7 @@ fn Host.carry(edit self, load: Str, readings: [Reading]) {
     }
   }
 
-  (logger, checkpoint) = Logger.new_with_checkpoint(sample_key(), load)
+  (logger, checkpoint) = Logger.new_with_checkpoint(sample_key(@key), load)
   @keep(load, checkpoint)
   @finish(load, logger, readings)
 }
@@ -93,5 +95,52 @@ test "two loads in a row are clean, whichever write the power fails after" {
     (log, seal) = write_log(sample_key(), trip, readings)
     expect stored == Stored { log, seal }
     expect verify(sample_key(), trip, stored.log, stored.seal).is_clean()
+  }
+}
+
+// A trip of one reading takes five writes, so the power can fail in it or in settling another.
+type Writes = Int where 0 <= it <= 8
+
+// The host is switched on for the same load or the next, or something changes while it's off.
+type Step = same_load(Writes) | next_load(Writes) | empty_logs | change_key
+
+fn Host.has_seal(self, trip: Str, seal: Seal) -> Bool {
+  @stored_for(trip).seal == seal or @kept == :ended(seal)
+}
+
+fn expect_no_seal_lost(steps: [Step]) {
+  var host = Host {}, number = 4411
+  for step in steps + [Step.next_load(8)] {
+    match step {
+      :same_load(writes) => host.run("load {number}", sample_readings(1), writes)
+      :next_load(writes) => {
+        number += 1
+        host.run("load {number}", sample_readings(1), writes)
+      }
+      :empty_logs => for _, edit stored in host.stored { stored.log.clear() }
+      :change_key => host.key ^= 1
+    }
+
+    for trip, seal in host.ended { expect host.has_seal(trip, seal) }
+  }
+
+  // The last load had all the power that it needed.
+  expect host.stored_for("load {number}").seal is not none
+}
+
+test "no mix of power cuts, new loads, edits and new keys loses an ended trip's seal" (
+  steps: List<Step>,
+) {
+  expect_no_seal_lost(steps)
+}
+
+// This puts a power cut between every two writes, without relying on the draw.
+test "nor does any short mix of them" {
+  var choices: List<Step> = [:empty_logs, :change_key]
+  for writes in 0..=8 { choices.extend([:same_load(writes), :next_load(writes)]) }
+  for a in choices {
+    for b in choices {
+      for c in choices { expect_no_seal_lost([a, b, c]) }
+    }
   }
 }

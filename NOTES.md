@@ -23,9 +23,11 @@ None.
 17. A period that's found gives the same report as if the terms had given it, except that only with no end given can a sensor have stopped out of range.
 18. A load with no period never passes.
 19. A load never passes if a sensor in its terms is out of order, has stopped out of range, or is silent for the whole period.
+20. A host that follows README.md's steps never loses an ended trip's seal.
 
 ## Other rules
 - A trip survives a restart only if its host has a safe place. A host with none starts a new trip.
+- A checkpoint doesn't hold its trip's name, and one that an earlier version saved still reads back.
 - Recording does no work for restarts unless the host asks for a checkpoint.
 - A trip's name needn't hold a date or a number. Using it once with a key is the host's duty.
 - A seal has its own tag. A bad or missing seal is never clean, and isn't called truncated.

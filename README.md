@@ -131,23 +131,29 @@ Ten million readings, from ten sensors or a thousand and in any order, take 1 to
 ### After a restart
 The stored log can't tell the host whether to carry on with a trip, since someone may have cut it and deleted its seal. Sealing it again would make the cut look clean. So the host keeps a `Checkpoint` in a safe place, which the log's editors may read but can't change or roll back. Each one replaces the one before. It's plain data of a fixed size: the trip's tag at the start, then the count and the last entry, and at the end the seal. In a record of its own, `bytes.encode` writes it in at most 64 bytes.
 
+**Keep the trip's name in the safe place too,** in the same write as each checkpoint. `resume` needs the name, and a checkpoint doesn't hold it.
+
 | To | Call | Then write, in this order |
 |-|-|-|
-| Start a trip | `(logger, checkpoint) = Logger.new_with_checkpoint(key, trip)` | The checkpoint |
-| Record a reading | `(entry, checkpoint) = logger.record_with_checkpoint(reading)` | The checkpoint, then the entry |
-| End the trip | `(seal, checkpoint) = logger.seal_with_checkpoint()` | The checkpoint, then the seal |
+| Start a trip | `(logger, checkpoint) = Logger.new_with_checkpoint(key, trip)` | The name and checkpoint |
+| Record a reading | `(entry, checkpoint) = logger.record_with_checkpoint(reading)` | The name and checkpoint, then the entry |
+| End the trip | `(seal, checkpoint) = logger.seal_with_checkpoint()` | The name and checkpoint, then the seal |
 
 Each write has to happen whole or not at all, and be finished before the next begins. Don't show a tag or a seal anywhere until its checkpoint is kept. From then on the reading counts as recorded, or the trip as ended.
 
-After a restart, call `coldchain.resume(key, trip, log, checkpoint)` once, with the stored log and the checkpoint from the safe place. It takes about as long as verifying the log.
+After a restart, **settle the trip that's in the safe place before you start another,** whatever load comes next. A new trip replaces its checkpoint, which may hold the only copy of its seal. Call `coldchain.resume(key, trip, log, checkpoint)` once, with the name and checkpoint from the safe place, and that trip's key and stored log. If the log is lost, pass an empty one. It takes about as long as verifying the log.
 
 | Answer | When | What to do |
 |-|-|-|
-| `:carry_on(logger, missing)` | The trip is open, and the log is exactly what was recorded, or lacks only the last entry | If `missing` holds that entry, store it first. Then go on with the logger, whose `count` says how many readings are recorded |
-| `:already_ended(seal)` | The trip has ended, whatever state its log is in | Store the seal, before another trip's checkpoint replaces this one |
-| `:refused` | Anything else, including a checkpoint for another key or trip | Leave the log as it is, and start a trip with a new name |
+| `:carry_on(logger, missing)` | The trip is open, and the log is exactly what was recorded, or lacks only the last entry | If `missing` holds that entry, store it first. Then go on with the logger, whose `count` says how many readings are recorded. End this trip before you start another |
+| `:already_ended(seal)` | The trip has ended, whatever state its log is in | Store the seal with that trip's log |
+| `:refused` | Anything else, including a checkpoint for another key or trip | Leave the log as it is. If the checkpoint is `:ended(seal)`, the key or the name isn't the trip's own, so store a copy of that seal by itself. Then start a trip with a new name |
 
-The power may fail anywhere in these steps, including during a recovery. The tags and the seal come out as those of an unbroken trip. restart.tests has a host that follows them.
+If the name in the safe place is that of your next load, its trip has already started, so don't start it again.
+
+The power may fail anywhere in these steps, including during a recovery. The tags and the seal come out as those of an unbroken trip. next_trip.tests has a host that follows them.
+
+A checkpoint that was saved without its name still reads back, so long as the name is optional in your record. Take its name from the paperwork of the last trip that was started.
 
 If the safe place is empty, or you have none, start a trip with a new name. The inspector can still check an unsealed log's readings, but it's never clean.
 
@@ -217,7 +223,8 @@ Only key.stet can read a key's bytes, and it passes them to SipHash and nowhere 
 - That real tags don't collide in the cases tried: after a reading is altered, under another key, and under trip names that are nearly the same.
 - That random edits, removals, repeats, swaps, cuts and splices from another trip get the same verdict as a comparison with the original log.
 - That a host which follows the steps for a restart ends an untouched trip clean, wherever and however often the power fails, and that no mix of power cuts, restarts and edits makes a wrong log clean or reopens an ended trip.
-- That a checkpoint is refused under another key, reads back from JSON and from bytes, fits in 64 bytes, and in mid-trip holds no other number that makes a seal, nor either half of the key.
+- That such a host never loses an ended trip's seal as it goes from one load to the next, even if its logs are emptied or its key is changed.
+- That a checkpoint is refused under another key, reads back from JSON and from bytes, even if it was saved without its name, fits in 64 bytes, and in mid-trip holds no other number that makes a seal, nor either half of the key.
 - That a failed load gets every reason, in order, and that whole reports match those of a slow model that asks about each microsecond in turn.
 - Which sensor a refusal names when several have the same fault.
 - That ten million readings are inspected in under a minute, with the period given or found, which test/large.stet times.

@@ -88,8 +88,8 @@ pub fn Logger.seal(take self) -> Seal {
   Seal { count: @count, last_tag: @last_tag, tag: seal_tag(@key, @start, @count, @last_tag) }
 }
 
-// What a host keeps in its safe place, so that a trip survives a restart. Whoever edits the log may
-// read it, so in mid-trip it mustn't hold a seal's tag.
+// What a host keeps in its safe place, along with the trip's name, so that a trip survives a
+// restart. Whoever edits the log may read it, so in mid-trip it mustn't hold a seal's tag.
 pub type Checkpoint =
   // Nothing has been recorded. This is the trip's tag.
   | started(Tag)
@@ -98,7 +98,8 @@ pub type Checkpoint =
   // The trip has ended with this seal.
   | ended(Seal)
 
-// Starts a trip that can be resumed. Keep the checkpoint before recording anything.
+// Starts a trip that can be resumed. Keep its name and the checkpoint before recording anything.
+// Settle the trip that's in the safe place first, since that may hold the only copy of its seal.
 pub fn Logger.new_with_checkpoint(key: Key, trip: Str) -> (Logger, Checkpoint) {
   claim never panics
   claim terminates
@@ -138,7 +139,8 @@ pub unique type Resumption =
   | refused
 
 // Picks a trip up after a restart. `kept` has to be the latest checkpoint, from a place that the
-// log's editors can't change, since the log could be cut back to any earlier one.
+// log's editors can't change, since the log could be cut back to any earlier one. `trip` is the
+// name that was kept with it, whatever load comes next.
 pub fn resume(key: Key, trip: Str, log: [Entry], kept: Checkpoint) -> Resumption {
   spec origin = trip_tag(key, trip)
 

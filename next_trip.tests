@@ -4,15 +4,19 @@ import ./samples { sample_key, sample_readings, write_log }
 
 data Stored { log: List<Entry> = [], seal: Seal? = none }
 
+data Kept { trip: Text, checkpoint: Checkpoint }
+
 type PowerCut {}
 
 type Host {
   // Which sample key it has.
   key: u8 = 0,
   // The safe place.
-  kept: Checkpoint? = none,
+  kept: Kept? = none,
   // By the trip's name.
   stored: Map<Text, Stored> = Map(),
+  // The seals from checkpoints that were refused.
+  set_aside: List<Seal> = [],
   // How many more writes the power lasts for, or none if it doesn't fail.
   writes_left: Size? = none,
   // The seal of each trip that has ended. Only the tests look at this.
@@ -28,7 +32,7 @@ fn Host.use_power(edit self) {
 
 fn Host.keep(edit self, trip: Str, checkpoint: Checkpoint) {
   @use_power()
-  @kept = checkpoint
+  @kept = Kept { trip, checkpoint }
   if checkpoint is :ended(seal) { @ended[trip] = seal }
 }
 
@@ -46,7 +50,7 @@ fn Host.stored_for(self, trip: Str) -> Stored { @stored.get(trip) else Stored {}
 
 // Records the rest of a trip's readings, and ends it.
 fn Host.finish(edit self, trip: Str, take logger: Logger, readings: [Reading]) {
-  for reading in readings[logger.count..] {
+  for reading in readings[min(logger.count, readings.size)..] {
     (entry, checkpoint) = logger.record_with_checkpoint(reading)
     @keep(trip, checkpoint)
     @store_entry(trip, entry)
@@ -57,16 +61,26 @@ fn Host.finish(edit self, trip: Str, take logger: Logger, readings: [Reading]) {
   @store_seal(trip, seal)
 }
 
-fn Host.carry(edit self, load: Str, readings: [Reading]) {
-  if @kept is some(checkpoint) {
-    match take resume(sample_key(@key), load, @stored_for(load).log, checkpoint) {
-      :carry_on(logger, missing) => {
-        if missing is some(entry) { @store_entry(load, entry) }
-        return @finish(load, logger, readings)
-      }
-      :already_ended(seal) => return @store_seal(load, seal)
-      :refused => {}
+// Deals with the trip that's in the safe place. If it's open, it gets the rest of `readings`.
+fn Host.settle(edit self, kept: Kept, readings: [Reading]) {
+  Kept { trip, checkpoint } = kept
+  match take resume(sample_key(@key), trip, @stored_for(trip).log, checkpoint) {
+    :carry_on(logger, missing) => {
+      if missing is some(entry) { @store_entry(trip, entry) }
+      @finish(trip, logger, readings)
     }
+    :already_ended(seal) => @store_seal(trip, seal)
+    :refused => if checkpoint is :ended(seal) {
+      @use_power()
+      @set_aside.push(seal)
+    }
+  }
+}
+
+fn Host.carry(edit self, load: Str, readings: [Reading]) {
+  if @kept is some(kept) {
+    if kept.trip == load { return @settle(kept, readings) }
+    @settle(kept, [])
   }
 
   (logger, checkpoint) = Logger.new_with_checkpoint(sample_key(@key), load)
@@ -80,6 +94,13 @@ fn Host.run(edit self, load: Str, readings: [Reading], writes: Size? = none) {
   @carry(load, readings) catch PowerCut(_) {}
 }
 
+fn Host.expect_unbroken(self, trip: Str, readings: [Reading]) {
+  stored = @stored_for(trip)
+  (log, seal) = write_log(sample_key(), trip, readings)
+  expect stored == Stored { log, seal }
+  expect verify(sample_key(), trip, stored.log, stored.seal).is_clean()
+}
+
 // Each trip takes 13 writes, and settling the first before the second takes one more.
 test "two loads in a row are clean, whichever write the power fails after" {
   readings = sample_readings(5)
@@ -90,12 +111,18 @@ test "two loads in a row are clean, whichever write the power fails after" {
   if not host.ended.has("load 4411") { host.run("load 4411", readings) }
   host.run("load 4412", readings)
 
-  for trip in ["load 4411", "load 4412"] {
-    stored = host.stored_for(trip)
-    (log, seal) = write_log(sample_key(), trip, readings)
-    expect stored == Stored { log, seal }
-    expect verify(sample_key(), trip, stored.log, stored.seal).is_clean()
-  }
+  host.expect_unbroken("load 4411", readings)
+  host.expect_unbroken("load 4412", readings)
+}
+
+test "a trip that's still open when the next load comes is ended first, with what it recorded" {
+  readings = sample_readings(5)
+  var host = Host {}
+  host.run("load 4411", readings, writes: each(6, 7))
+  host.run("load 4412", readings)
+
+  host.expect_unbroken("load 4411", readings[..3])
+  host.expect_unbroken("load 4412", readings)
 }
 
 // A trip of one reading takes five writes, so the power can fail in it or in settling another.
@@ -105,7 +132,9 @@ type Writes = Int where 0 <= it <= 8
 type Step = same_load(Writes) | next_load(Writes) | empty_logs | change_key
 
 fn Host.has_seal(self, trip: Str, seal: Seal) -> Bool {
-  @stored_for(trip).seal == seal or @kept == :ended(seal)
+  @stored_for(trip).seal == seal
+    or @kept == Kept { trip, checkpoint: :ended(seal) }
+    or @set_aside.has(seal)
 }
 
 fn expect_no_seal_lost(steps: [Step]) {
@@ -123,6 +152,9 @@ fn expect_no_seal_lost(steps: [Step]) {
 
     for trip, seal in host.ended { expect host.has_seal(trip, seal) }
   }
+
+  // Only a change of key keeps a seal from its own log.
+  expect host.set_aside.is_empty() or steps.has(:change_key)
 
   // The last load had all the power that it needed.
   expect host.stored_for("load {number}").seal is not none

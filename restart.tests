@@ -1,5 +1,7 @@
-// A host that follows README.md's steps for carrying on with a trip after a restart.
+// A host that follows README.md's steps for carrying on with a trip after a restart. It has only
+// the one trip, and next_trip.tests has a host with several.
 import bytes { Bytes }
+import codec
 import json { Json }
 import ./coldchain { Checkpoint, Entry, Logger, Reading, Seal, resume, verify }
 import ./samples { sample_key, sample_readings }
@@ -401,6 +403,38 @@ test "a checkpoint is plain data, and reads back as it was saved" (checkpoint: C
   expect bytes.try_decode<Saved>(bytes.encode(saved)) == saved
   expect json.try_decode<Saved>(json.encode(saved)) == saved
   expect bytes.encode(saved).size <= 64
+}
+
+// The same record, once its host keeps the trip's name too.
+data SavedWithName { checkpoint: Checkpoint, trip: Text? = none }
+
+SavedWithName is Json, Bytes
+
+test "a checkpoint that was saved without its trip's name still reads back" {
+  reading = five_readings()[0]
+  entry = Entry { reading, tag: 9425610721849307706 }
+  (checkpoint, binary, text) = each(
+    (
+      Checkpoint.started(302420933440065707),
+      "819b52c1c7db1fab5056963c6a3204",
+      `{"checkpoint":{"started":302420933440065707}}`,
+    ),
+    (
+      Checkpoint.recorded(1, entry),
+      "819b52c2da4e0182c57964bc834f6acdb5d8c6190410011e008098281765061f3af2f032037fce82",
+      `{"checkpoint":{"recorded":[1,{"reading":{"time":"2027-01-15T08:00:00.000Z","sensor":1,"millidegrees":4100},"tag":9425610721849307706}]}}`,
+    ),
+    (
+      Checkpoint.ended(Seal { count: 1, last_tag: entry.tag, tag: 13804864948570191385 }),
+      "819b52c10ba583d2ad64bc45e41f3af2f032037fce821f1976c48787bb94bf01",
+      `{"checkpoint":{"ended":{"count":1,"last_tag":9425610721849307706,"tag":13804864948570191385}}}`,
+    ),
+  )
+
+  encoded = codec.from_hex(binary) else panic("it's hex")
+  expect bytes.try_decode<SavedWithName>(encoded) == SavedWithName { checkpoint }
+  expect json.try_decode<SavedWithName>(text) == SavedWithName { checkpoint }
+  expect resume(sample_key(), trip, [], checkpoint) is not :refused
 }
 
 test "the largest checkpoint fits in 64 bytes" {

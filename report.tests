@@ -444,3 +444,11 @@ test "a sensor whose readings all miss the period fails, unless one covers a mic
   expect inspected([reading_at(each(at(7, 45), at(9, 0)), 4_000)], terms).reasons == [:silent(1)]
   expect inspected([reading_at(each(at(7, 45) + 1us, at(9, 0) - 1us), 4_000)], terms).passes()
 }
+
+// A log can't tell two probes apart if they share a number, so README.md warns against it.
+test "a reading cuts off the one before it, however soon it follows" {
+  hot = series(at(8, 0), [30_000; 6])
+  report = inspected(hot.flat_map(reading => [reading, reading_at(reading.time + 1us, 4_000)]))
+  expect report.sensors[0].totals == totals_of(in_range: 60m - 6us, too_warm: 6us)
+  expect report.passes()
+}

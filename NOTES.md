@@ -16,13 +16,13 @@ None.
 10. If the host follows README.md's steps and nobody edits anything, a trip whose start reached the safe place ends clean, wherever and however often the power fails, with each recorded reading once and in order.
 11. With those steps, no mix of power cuts, restarts and edits gives a clean log that differs from what was recorded, or reopens an ended trip.
 12. Nothing that's kept in mid-trip can be used as a seal, or shows the key.
-13. A load never passes unless its log is clean, and a reading that isn't good has no effect on the period, or on any total, stretch, temperature or list of sensors.
+13. A load never passes unless its log is clean, and a reading that isn't good has no effect on the period, or on any total, stretch, temperature, list of sensors or sensor's reason.
 14. Each sensor's four totals add up to exactly the period, or are all zero if there's none. Its stretches never overlap, and those of each kind add up to that kind's total.
 15. No time is counted as in range unless a good reading within the limits covers it.
 16. Terms that give both times have just that period, whatever the log holds. Only they can be refused for their period.
 17. A period that's found gives the same report as if the terms had given it, except that only with no end given can a sensor have stopped out of range.
 18. A load with no period never passes.
-19. A load never passes if a sensor in its terms is out of order, has stopped out of range, or is silent for the whole period.
+19. A load never passes if a sensor in its terms is over an allowance, is out of order, has stopped out of range, or is silent for the whole period.
 20. A host that follows README.md's steps never loses an ended trip's seal.
 
 ## Other rules

@@ -120,7 +120,7 @@ If there's a period, a sensor in the terms also fails the load in these cases:
 | `extremes` | The `lowest` and `highest` of the readings that cover any of the period, or none if none does |
 | `stretches` | The time that wasn't in range, in order. Each has a `start`, an `end` and a `problem`, which is `:too_cold(lowest)`, `:too_warm(highest)` or `:silent`. Stretches of one kind that touch are one |
 
-Ten million readings, from ten sensors or a thousand and in any order, take 1 to 2 s, whether the period is given or found.
+Ten million readings, from ten sensors or a thousand and in any order, take 1 to 2.5 s, whether the period is given or found.
 
 ## What the host has to do
 - **Use each trip name only once with a key,** and give the inspector the name from the paperwork, not from the log. That's what stops one trip's log from standing in for another's, and nothing checks it for you. A truck's or a fridge's name alone won't do.
@@ -188,11 +188,12 @@ And for all terms too:
 - A period that's found gives the same report as if the terms had given it, except that only terms with no end get `:stopped_out_of_range`.
 - With neither time given, every good reading of the terms' sensors counts toward its sensor's `extremes`, unless it's at the last time that a `Moment` can hold.
 - A load passes exactly when its log is clean, it has a period, and no sensor in the terms is over an allowance, is silent for the whole period, is out of order or has stopped out of range. Which reasons are given when it fails, and their order, is only tested.
+- So if a load passes, each sensor in its terms has a reading that reaches into the period, and its times never go back. With no end given, its readings at its latest time are within its limits.
 - A reading that isn't good has no effect on the period, or on any total, stretch, temperature or list of sensors.
 - Each sensor's four totals add up to exactly the period, and its stretches of each kind add up to that kind's total. With no period, its totals are zero, and it has no stretches and no `extremes`.
 - A sensor's stretches are in order and inside the period. They never overlap, and two of one kind never touch.
 - Each microsecond of the period is in a stretch of the kind that "How time is counted" gives it, or in none if it's in range. So no time is counted as in range unless a good reading within the limits covers it.
-- A sensor's `extremes` are the lowest and highest of its good readings that cover any of the period. A cold stretch has the lowest of those that cover any of it, and a warm one the highest.
+- A sensor's `extremes` are the lowest and highest of its good readings that cover any of the period, and are none exactly when it's silent for all of it. A cold stretch has the lowest of those that cover any of it, and a warm one the highest.
 - `not_in_terms` has just the other sensors with good readings, once each and lowest first.
 
 These are proved **unless SipHash was beaten.** That means that two of the messages involved got the same tag though they differ, or that someone found the right tag for bytes that were never tagged with this key. Copying a tag from another trip's log is neither, so it's covered.
@@ -209,6 +210,7 @@ proved.stet has the laws that span the logger and the verifier, and those about 
 
 ### Where the proofs stop
 - They say nothing of the load's temperature outside the report's period.
+- They take each reading's time and sensor number as given. A clock that slips back a little, or two probes with one number, can still hide time out of range.
 - They assume that SipHash's tags are too hard to forge or to make collide without the key, and that Stet's `siphash` keeps its own claim.
 - They take it that a trip has one Logger at a time, that its name is used once with a key, and that the host hands back what it stored. Storage is the host's job, and so is the order of its writes.
 - They cover each restart by itself, given the latest checkpoint. `resume` can't tell that a checkpoint is an old one, or that the trip's logger is still in use.
@@ -227,6 +229,7 @@ Only key.stet can read a key's bytes, and it passes them to SipHash and nowhere 
 - That such a host never loses an ended trip's seal as it goes from one load to the next, even if its logs are emptied or its key is changed.
 - That a checkpoint is refused under another key, reads back from JSON and from bytes, even if it was saved without its name, fits in 64 bytes, and in mid-trip holds no other number that makes a seal, nor either half of the key.
 - That a failed load gets every reason, in order, and that whole reports match those of a slow model that asks about each microsecond in turn.
+- That a load which passes with only a start given has every reading since then in its `extremes`, even if its clock was put back, and that with neither time given, a later end would add nothing to its time too cold or too warm.
 - Which sensor a refusal names when several have the same fault.
 - That ten million readings are inspected in under a minute, with the period given or found, which test/large.stet times.
 - That the message for a refused key doesn't show it, and that the demo's log survives being stored as JSON.

@@ -1,7 +1,7 @@
 # Notes
 
 ## Open questions about the spec
-None.
+- Should a clock that stands still fail a load? Equal times are in order, so today it doesn't. A sensor reads 4.0 °C at 08:00, 30.0 °C sixty times at 08:10, and 4.0 °C at 08:20. With no times given, it's too warm for only 10 minutes, and passes if that's allowed.
 
 ## Rules that must always hold
 1. A log that the package wrote and nobody changed verifies clean.

@@ -125,7 +125,7 @@ Ten million readings, from ten sensors or a thousand and in any order, take 1 to
 ## What the host has to do
 - **Use each trip name only once with a key,** and give the inspector the name from the paperwork, not from the log. That's what stops one trip's log from standing in for another's, and nothing checks it for you. A truck's or a fridge's name alone won't do.
 - **Keep the key from whoever might edit the log.** Anyone who has it can write any log. The package can't hide the bytes that you made the key from, so drop your copy.
-- **Record each sensor's readings in time order,** or the load fails. That catches a clock that's reset or put back in mid-trip, but a clock that slips back by no more than the gap between readings goes unnoticed.
+- **Record each sensor's readings in time order,** or the load fails. That catches a clock that's reset or put back in mid-trip, but a clock that slips back by no more than the gap between readings goes unnoticed. So does one that stands still.
 - **Give each probe its own sensor number.** A reading only counts until the next one with that number, so a cool probe can hide a hot one. If one reads 30 °C every ten minutes for an hour, and the other 4 °C a microsecond after each, the load is too warm for just six microseconds.
 - **Store readings and tags exactly.** A time counts to the microsecond, and a tag needs all 64 bits. Many JSON readers, such as JavaScript's, round numbers that large, so give those a tag as text.
 

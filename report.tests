@@ -369,6 +369,14 @@ test "a clock that slips back by no more than the gap between readings goes unno
   expect inspected(readings, untimed()).passes()
 }
 
+test "so does a clock that stands still, whose readings all tie" {
+  stuck = List.filled(60, reading_at(at(8, 10), 30_000))
+  readings = [reading_at(at(8, 0), 4_000)] + stuck + [reading_at(at(8, 20), 4_000)]
+  report = inspected(readings, untimed())
+  expect report.sensors[0].totals == totals_of(in_range: 10m + 1us, too_warm: 10m)
+  expect report.passes()
+}
+
 test "with no end given, a load fails if it's still hot when the log stops" {
   readings = series(at(8, 0), [4_000, 4_000, 30_000])
   report = inspected(readings, untimed())

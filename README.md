@@ -152,7 +152,7 @@ After a restart, **settle the trip that's in the safe place before you start ano
 
 If the name in the safe place is that of your next load, its trip has already started, so don't start it again.
 
-The power may fail anywhere in these steps, including during a recovery. The tags and the seal come out as those of an unbroken trip. next_trip.tests has a host that follows them.
+The power may fail anywhere in these steps, including during a recovery. The tags and the seal come out as those of an unbroken trip. host.tests has a host that follows them.
 
 A checkpoint that was saved without its name still reads back, so long as the name is optional in your record. Take its name from the paperwork of the last trip that was started.
 

@@ -1,91 +1,12 @@
-// A host that follows README.md's steps for carrying on with a trip after a restart. It has only
-// the one trip, and next_trip.tests has a host with several.
+// What power cuts and edits do to one trip. next_trip.tests goes on from one trip to the next.
 import bytes { Bytes }
 import codec
 import json { Json }
-import ./coldchain { Checkpoint, Entry, Logger, Reading, Seal, resume, verify }
+import ./coldchain { Checkpoint, Entry, Reading, Seal, resume, verify }
+import ./host as hosts { Host, Kept, Stored, unbroken }
 import ./samples { sample_key, sample_readings }
 
 const trip = "load 4411"
-
-// What anyone may edit.
-data Stored { log: List<Entry> = [], seal: Seal? = none }
-
-// It has no logger once the trip has ended, or couldn't be resumed, or while the power is off.
-type Host {
-  logger: Logger?,
-  // This survives a restart, and only the host can change it.
-  kept: Checkpoint,
-  stored: Stored = Stored {},
-  // How many more writes the power lasts for, or none if it doesn't fail.
-  writes_left: Size? = none,
-  // The readings that the safe place has been told of. Only the tests look at this.
-  recorded: List<Reading> = [],
-}
-
-// Starts a trip, up to and including its first write.
-fn Host.new() -> Host {
-  (logger, kept) = Logger.new_with_checkpoint(sample_key(), trip)
-  Host { logger, kept }
-}
-
-// Each write asks this first, so the power can fail between any two of them.
-fn Host.has_power_to_write(edit self) -> Bool {
-  left = @writes_left else return true
-  if left == 0 { return false }
-  @writes_left = left - 1
-  true
-}
-
-fn Host.record(edit self, reading: Reading) {
-  var logger = @logger.take() else return
-  (entry, checkpoint) = logger.record_with_checkpoint(reading)
-
-  if not @has_power_to_write() { return }
-  @kept = checkpoint
-  @recorded.push(reading)
-
-  if not @has_power_to_write() { return }
-  @stored.log.push(entry)
-  @logger = logger
-}
-
-fn Host.end_trip(edit self) {
-  logger = @logger.take() else return
-  (seal, checkpoint) = logger.seal_with_checkpoint()
-
-  if not @has_power_to_write() { return }
-  @kept = checkpoint
-
-  if not @has_power_to_write() { return }
-  @stored.seal = seal
-}
-
-// The power comes back, for good or for that many writes.
-fn Host.restart(edit self, writes: Size? = none) {
-  @writes_left = writes
-  @logger = none
-  match take resume(sample_key(), trip, @stored.log, @kept) {
-    :carry_on(logger, missing) => {
-      if missing is some(entry) {
-        if not @has_power_to_write() { return }
-        @stored.log.push(entry)
-      }
-
-      @logger = logger
-    }
-    :already_ended(seal) => if @has_power_to_write() { @stored.seal = seal }
-    :refused => {}
-  }
-}
-
-// Records the rest of a trip's readings and ends it, or gets as far as it can.
-fn Host.finish(edit self, readings: [Reading]) {
-  for reading in readings[@recorded.size..] { @record(reading) }
-  @end_trip()
-}
-
-fn Stored.is_clean(self) -> Bool { verify(sample_key(), trip, @log, @seal).is_clean() }
 
 fn five_readings() -> List<Reading> {
   temperatures: List<i32> = [4_100, 4_200, 4_300, 11_800, 4_400]
@@ -94,84 +15,80 @@ fn five_readings() -> List<Reading> {
   readings
 }
 
-// What's stored for a trip with no power cut.
-fn unbroken(readings: [Reading]) -> Stored {
-  var logger = Logger.new(sample_key(), trip), log = List<Entry>()
-  for reading in readings { log.push(Entry { reading, tag: logger.record(reading) }) }
-  Stored { log, seal: logger.seal() }
-}
-
-test "a trip of five is clean, whichever of its 13 writes the power fails after" {
-  writes = each(1..=13)
+// A host that has started the trip, and has recorded and stored the first `count` of the five.
+fn host_after(count: Size) -> Host {
   var host = Host.new()
-  host.writes_left = writes - 1
-  host.finish(five_readings())
-
-  host.restart()
-  host.finish(five_readings())
-  expect host.stored.is_clean() and host.stored == unbroken(five_readings())
+  host.start_trip(trip)
+  for reading in five_readings()[..count] { host.record(reading) }
+  host
 }
+
+fn Host.checkpoint(self) -> Checkpoint { @kept?.checkpoint else panic("the trip has started") }
 
 // A Resumption can't be compared, since it may hold a logger.
 type Answer = carry_on(Entry?) | already_ended(Seal) | refused
 
 // What a restart would be told now.
 fn Host.answer(self, first_key_byte: u8 = 0, name: Str = trip) -> Answer {
-  match take resume(sample_key(first_key_byte), name, @stored.log, @kept) {
+  match take resume(sample_key(first_key_byte), name, @stored[trip].log, @checkpoint()) {
     :carry_on(_, missing) => :carry_on(missing)
     :already_ended(seal) => :already_ended(seal)
     :refused => :refused
   }
 }
 
-// A host that has recorded and stored the first `count` of the five readings.
-fn host_after(count: Size) -> Host {
-  var host = Host.new()
-  for reading in five_readings()[..count] { host.record(reading) }
-  host
+test "a trip of five is clean, whichever of its 13 writes the power fails after" {
+  writes = each(1..=13)
+  var host = host_after(0)
+  host.writes_left = writes - 1
+  host.finish(five_readings())
+
+  host.restart()
+  host.finish(five_readings())
+  host.expect_unbroken(trip, five_readings())
 }
 
 test "an entry that was recorded but not stored is given back until it's stored" {
-  whole = unbroken(five_readings())
+  whole = unbroken(trip, five_readings())
   var host = host_after(3)
   host.writes_left = 1
   host.record(five_readings()[3])
-  expect host.stored.log.size == 3 and host.answer() == :carry_on(whole.log[3])
+  expect host.stored[trip].log.size == 3 and host.answer() == :carry_on(whole.log[3])
 
   if each(false, true) {
     // The power fails again before the entry is stored, and once more just after.
     host.restart(writes: 0)
-    expect host.stored.log.size == 3 and host.answer() == :carry_on(whole.log[3])
+    expect host.stored[trip].log.size == 3 and host.answer() == :carry_on(whole.log[3])
     host.restart(writes: 1)
-    expect host.stored.log.size == 4 and host.answer() == :carry_on(none)
+    expect host.stored[trip].log.size == 4 and host.answer() == :carry_on(none)
   }
 
   host.restart()
   host.finish(five_readings())
-  expect host.stored.is_clean() and host.stored == whole
+  host.expect_unbroken(trip, five_readings())
 }
 
 test "a trip that has only started carries on, and can be sealed with no readings" {
-  var host = Host.new()
+  var host = host_after(0)
   expect host.answer() == :carry_on(none)
   host.restart()
   host.end_trip()
-  expect host.stored.is_clean() and host.stored == unbroken([])
+  host.expect_unbroken(trip, [])
 }
 
 test "a trip that ended before its seal was stored gets that seal" {
-  whole = unbroken(five_readings())
+  whole = unbroken(trip, five_readings())
   var host = host_after(5)
   host.writes_left = 1
   host.end_trip()
-  expect host.stored.seal is none
+  expect host.stored[trip].seal is none
   expect host.answer() is :already_ended(seal) and seal == whole.seal
   host.restart()
-  expect host.stored.is_clean() and host.stored == whole
+  host.expect_unbroken(trip, five_readings())
 }
 
 test "an open trip is refused unless its log lacks at most the last entry" {
-  log = host_after(5).stored.log
+  log = host_after(5).stored[trip].log
   var cooled = copy log, retagged = copy log, last_changed = copy log
   cooled[3].reading.millidegrees = 4_300
   retagged[1].tag ^= 1
@@ -179,17 +96,17 @@ test "an open trip is refused unless its log lacks at most the last entry" {
 
   var host = host_after(5)
   for edited in [log[..3], cooled, retagged, log + [log[4]], cooled[..4], last_changed] {
-    host.stored.log = edited
+    host.stored[trip].log = edited
     expect host.answer() == :refused
   }
 
-  host.stored.log = log[..4]
+  host.stored[trip].log = log[..4]
   expect host.answer() == :carry_on(log[4]) and log[4].reading.millidegrees == 4_400
 }
 
 // With one reading that isn't stored, or none, the log has no tag to give the mistake away.
 test "what was kept for another key or trip is refused, at every point in a trip" {
-  var host = Host.new()
+  var host = host_after(0)
   host.writes_left = each(0..13)
   host.finish(five_readings())
   expect host.answer() != :refused
@@ -198,8 +115,8 @@ test "what was kept for another key or trip is refused, at every point in a trip
 
 test "a checkpoint that no logger made is refused" {
   var host = host_after(each(0..=5))
-  last = unbroken(five_readings()).log[4]
-  host.kept = each(
+  last = unbroken(trip, five_readings()).log[4]
+  checkpoint = each(
     Checkpoint.started(last.tag),
     :recorded(0, last),
     :recorded(1 << 56, last),
@@ -208,6 +125,7 @@ test "a checkpoint that no logger made is refused" {
     :ended(Seal { count: 5, last_tag: last.tag, tag: last.tag }),
   )
 
+  host.kept = Kept { trip, checkpoint }
   expect host.answer() == :refused
 }
 
@@ -216,44 +134,45 @@ test "once a seal has been stored, the trip has ended, wherever the power failed
   host.writes_left = each(0..=2)
   host.end_trip()
 
-  if host.stored.seal is some(seal) {
+  if host.stored[trip].seal is some(seal) {
     expect host.answer() == :already_ended(seal)
-    host.stored.seal = none
+    host.stored[trip].seal = none
     expect host.answer() == :already_ended(seal)
 
-    host.stored.log.truncate(3)
+    host.stored[trip].log.truncate(3)
     expect host.answer() == :already_ended(seal)
     host.restart()
-    expect verify(sample_key(), trip, host.stored.log, host.stored.seal).ending == :truncated(2)
+    expect verify(sample_key(), trip, host.stored[trip].log, host.stored[trip].seal).ending
+      == :truncated(2)
   } else {
     host.restart()
     host.end_trip()
-    expect host.stored == unbroken(five_readings())
+    host.expect_unbroken(trip, five_readings())
   }
 }
 
 test "a sealed log that's cut, and has its seal deleted, isn't sealed again after a restart" {
-  var host = Host.new()
+  var host = host_after(0)
   for reading in sample_readings(5) { host.record(reading) }
   host.end_trip()
 
-  host.stored.log.truncate(3)
-  host.stored.seal = none
+  host.stored[trip].log.truncate(3)
+  host.stored[trip].seal = none
   host.restart()
   host.end_trip()
-  expect not host.stored.is_clean()
+  expect not host.stored[trip].is_clean(trip)
 }
 
 test "a log that's cut in mid-trip isn't clean after a restart" {
   readings = sample_readings(6)
-  var host = Host.new()
+  var host = host_after(0)
   for reading in readings[..5] { host.record(reading) }
 
-  host.stored.log.truncate(3)
+  host.stored[trip].log.truncate(3)
   host.restart()
   host.record(readings[5])
   host.end_trip()
-  expect not host.stored.is_clean()
+  expect not host.stored[trip].is_clean(trip)
 }
 
 // How many writes the power lasts for. It's few, so that cuts often fall in a recovery.
@@ -274,27 +193,28 @@ type Step =
 
 // Takes the steps, and then ends the trip if it can.
 fn expect_no_harm_from(steps: [Step]) {
-  var host = Host.new(), states: List<Stored> = [Stored {}], first_seal: Seal? = none
+  var host = host_after(0), states: List<Stored> = [Stored {}], first_seal: Seal? = none
   for step in steps + [Step.restart, Step.end_trip] {
-    size = host.stored.log.size
+    edit stored = host.stored[trip]
+    size = stored.log.size
     match step {
       :record(millidegrees) =>
         host.record(Reading { time: Moment.epoch(), sensor: 1, millidegrees })
       :restart => host.restart()
       :restart_briefly(writes) => host.restart(writes)
       :end_trip => host.end_trip()
-      :cut(pick) => host.stored.log.truncate(Int(pick) % (size + 1))
+      :cut(pick) => stored.log.truncate(Int(pick) % (size + 1))
       :set_temperature(pick, millidegrees) => if size > 0 {
-        host.stored.log[Int(pick) % size].reading.millidegrees = millidegrees
+        stored.log[Int(pick) % size].reading.millidegrees = millidegrees
       }
-      :flip_tag_bit(pick) => if size > 0 { host.stored.log[Int(pick) % size].tag ^= 1 }
-      :repeat(pick) => if size > 0 { host.stored.log.push(host.stored.log[Int(pick) % size]) }
-      :delete_seal => host.stored.seal = none
-      :restore(pick) => host.stored = states[Int(pick) % states.size]
+      :flip_tag_bit(pick) => if size > 0 { stored.log[Int(pick) % size].tag ^= 1 }
+      :repeat(pick) => if size > 0 { stored.log.push(stored.log[Int(pick) % size]) }
+      :delete_seal => stored.seal = none
+      :restore(pick) => stored = copy states[Int(pick) % states.size]
     }
 
-    states.push(host.stored)
-    first_seal = first_seal else host.stored.seal
+    states.push(host.stored[trip])
+    first_seal = first_seal else host.stored[trip].seal
     expect host.answer() == answer_by_comparison(host)
 
     // Once anyone could have seen a seal, it's the trip's only one, and the trip is never reopened.
@@ -303,7 +223,7 @@ fn expect_no_harm_from(steps: [Step]) {
 
   // Whoever edits the storage may show the inspector any state that it has been in.
   for state in states {
-    if state.is_clean() {
+    if state.is_clean(trip) {
       expect state.log.map(entry => entry.reading) == host.recorded
     }
   }
@@ -311,10 +231,10 @@ fn expect_no_harm_from(steps: [Step]) {
 
 // The model checks no tags. It compares the log with that of an unbroken trip.
 fn answer_by_comparison(host: Host) -> Answer {
-  whole = unbroken(host.recorded)
-  if host.kept is :ended(_) and whole.seal is some(seal) { return :already_ended(seal) }
-  if host.stored.log == whole.log { return :carry_on(none) }
-  if whole.log.last() is some(last) and host.stored.log + [last] == whole.log {
+  whole = unbroken(trip, host.recorded)
+  if host.checkpoint() is :ended(_) and whole.seal is some(seal) { return :already_ended(seal) }
+  if host.stored[trip].log == whole.log { return :carry_on(none) }
+  if whole.log.last() is some(last) and host.stored[trip].log + [last] == whole.log {
     return :carry_on(last)
   }
 
@@ -353,7 +273,7 @@ test "nor does any short mix of them" {
 
 test "a trip that nobody edits is clean, however often the host restarts" (restarts: List<Bool>) {
   readings = sample_readings(restarts.size)
-  var host = Host.new()
+  var host = host_after(0)
   for i, reading in readings {
     if restarts[i] { host.restart() }
     host.record(reading)
@@ -361,14 +281,15 @@ test "a trip that nobody edits is clean, however often the host restarts" (resta
 
   host.restart()
   host.end_trip()
-  expect host.stored.is_clean() and host.stored.log.map(entry => entry.reading) == readings
+  host.expect_unbroken(trip, readings)
+  expect host.stored[trip].log.map(entry => entry.reading) == readings
 }
 
 test "a trip that nobody edits ends as an unbroken one would, wherever the power fails" (
   readings: List<Reading>,
   cuts: List<Writes>,
 ) {
-  var host = Host.new()
+  var host = host_after(0)
   for writes in cuts {
     host.restart(writes)
     host.finish(readings)
@@ -376,17 +297,17 @@ test "a trip that nobody edits ends as an unbroken one would, wherever the power
 
   host.restart()
   host.finish(readings)
-  expect host.stored.is_clean() and host.stored == unbroken(readings)
+  host.expect_unbroken(trip, readings)
 }
 
 test "a trip of ten years is resumed, and an edit to its first reading is refused" {
   readings = sample_readings(10 * 365 * 24 * 12)
-  var host = Host.new()
+  var host = host_after(0)
   for reading in readings { host.record(reading) }
 
-  last = host.stored.log.pop()
+  last = host.stored[trip].log.pop()
   expect host.answer() == :carry_on(last)
-  host.stored.log[0].reading.millidegrees += 1
+  host.stored[trip].log[0].reading.millidegrees += 1
   expect host.answer() == :refused
 }
 
@@ -456,13 +377,15 @@ fn numbers_in(checkpoint: Checkpoint) -> List<u64> {
 test "nothing that's read from the safe place in mid-trip makes a seal, or is part of the key" {
   count = each(0..5)
   var host = host_after(count)
-  numbers = numbers_in(host.kept)
-  last_tag = host.logger?.last_tag else panic("the trip is open")
+  numbers = numbers_in(host.checkpoint())
+  (_, logger) = host.open else panic("the trip is open")
+  last_tag = logger.last_tag
   expect numbers.has(last_tag)
 
   host.finish(five_readings())
   for tag in numbers {
-    verdict = verify(sample_key(), trip, host.stored.log[..count], Seal { count, last_tag, tag })
+    verdict =
+      verify(sample_key(), trip, host.stored[trip].log[..count], Seal { count, last_tag, tag })
     expect verdict.ending == :bad_seal
   }
 

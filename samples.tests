@@ -15,6 +15,14 @@ pub fn sample_readings(count: Size) -> List<Reading> {
   })
 }
 
+// The fourth is too warm.
+pub fn five_readings() -> List<Reading> {
+  temperatures: List<i32> = [4_100, 4_200, 4_300, 11_800, 4_400]
+  var readings = sample_readings(5)
+  for i, edit reading in readings { reading.millidegrees = temperatures[i] }
+  readings
+}
+
 pub fn write_log(key: Key, trip: Str, readings: [Reading]) -> (List<Entry>, Seal) {
   var logger = Logger.new(key, trip), log = List<Entry>()
   for reading in readings { log.push(Entry { reading, tag: logger.record(reading) }) }

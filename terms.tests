@@ -1,3 +1,4 @@
+import ./sample_loads { inspected, untimed }
 import ./samples { at, chilled, sample_terms }
 
 fn with_limits(sensor: u64, lowest: i32, highest: i32) -> SensorTerms {
@@ -33,8 +34,8 @@ test "the narrowest terms are accepted" {
 }
 
 test "terms that leave out a time are refused for anything but their period" {
-  untimed = Terms { reach: 15m, sensors: [chilled(1)] }
-  terms = each(untimed, Terms { ..untimed, start: at(8, 0) }, Terms { ..untimed, end: at(8, 0) })
+  terms =
+    each(untimed(), Terms { ..untimed(), start: at(8, 0) }, Terms { ..untimed(), end: at(8, 0) })
   expect refusal(terms) is none
   expect refusal(Terms { ..terms, reach: 0s }) == :reach_not_above_zero
   expect refusal(Terms { ..terms, sensors: [] }) == :no_sensors
@@ -56,6 +57,22 @@ test "of several sensors with the same fault, the one that's met first is named"
     == :lowest_above_highest(2)
   expect refusal(sample_terms([with_allowances(2, 0s, 0s, -1m), with_allowances(1, -1m, 0s, 0s)]))
     == :negative_allowance(2)
+}
+
+test "bad terms are refused with their reason" {
+  sound = sample_terms()
+  limits = SensorTerms { ..chilled(1), lowest: 8_000, highest: 2_000 }
+  allowances = Allowances { ..chilled(1).allowances, silent: -1m }
+  expect inspected([], Terms { ..sound, end: at(8, 0) }) fails :end_not_after_start
+  expect inspected([], Terms { ..sound, reach: 0s }) fails :reach_not_above_zero
+  expect inspected([], Terms { ..untimed(), reach: 0s }) fails :reach_not_above_zero
+  expect inspected([], sample_terms([])) fails :no_sensors
+  expect inspected([], sample_terms([chilled(1), chilled(1)])) fails :sensor_named_twice(1)
+  expect inspected([], sample_terms([limits])) fails :lowest_above_highest(1)
+  expect inspected([], sample_terms([
+    SensorTerms { ..chilled(1), allowances },
+  ])) fails :negative_allowance(1)
+  expect inspected([], Terms { ..sample_terms([]), reach: 0s }) fails :reach_not_above_zero
 }
 
 test "a refusal says what's wrong" {

@@ -1,15 +1,11 @@
 // What someone who accepts a load relies on, whatever the rules for passing it are.
-import ./coldchain { Allowances, Reading, Report, SensorTerms, Terms, inspect }
-import ./samples { at, chilled, reading_at, sample_key, write_log }
+import ./coldchain { Allowances, Reading, SensorTerms, Terms }
+import ./sample_loads { inspected }
+import ./samples { at, chilled, reading_at }
 
 // Too cold, in range or too warm.
 type Degrees = i32 where 1 <= it <= 9
 type Minutes = Int where 0 <= it <= 20
-
-fn inspected(readings: [Reading], terms: Terms) -> Report {
-  (log, seal) = write_log(sample_key(), "load 4411", readings)
-  inspect(sample_key(), "load 4411", log, seal, terms)
-}
 
 // No drawn load is over these allowances, so that many pass.
 fn lenient(sensor: u64) -> SensorTerms {

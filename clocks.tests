@@ -59,7 +59,7 @@ test "a clock that slips back by no more than the gap between readings goes unno
   expect inspected(readings, untimed()).passes()
 }
 
-test "so does a clock that stands still, whose readings all tie" {
+test "a clock that stands still doesn't fail a load, since its readings all tie" {
   stuck = List.filled(60, reading_at(at(8, 10), 30_000))
   readings = [reading_at(at(8, 0), 4_000)] + stuck + [reading_at(at(8, 20), 4_000)]
   report = inspected(readings, untimed())

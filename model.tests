@@ -215,7 +215,7 @@ test "a report is the model's, whatever the readings, the terms and the tamperin
 }
 
 // This meets every tie and edge of three readings, without relying on the draw.
-test "so is the report on any three readings around a short period" {
+test "the report on any three readings around a short period is the model's" {
   var choices = List<Reading>()
   for tick in -2..=3 {
     for degrees in [i32(-2), -1, 0, 1, 2] { choices.push(reading_at(moment(tick), degrees)) }

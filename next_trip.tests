@@ -69,7 +69,7 @@ test "no mix of power cuts, new loads, edits and new keys loses an ended trip's 
 }
 
 // This puts a power cut between every two writes, without relying on the draw.
-test "nor does any short mix of them" {
+test "no three power cuts, new loads, edits or new keys in a row lose an ended trip's seal" {
   var choices: List<Step> = [:empty_logs, :change_key]
   for writes in 0..=8 { choices.extend([:same_load(writes), :next_load(writes)]) }
   for a in choices {

@@ -45,7 +45,7 @@ test "a sensor that never read fails, even if the period is shorter than its all
   expect inspected(readings + [reading_at(at(8, 10), 4_000, sensor: 2)], patient_terms()).passes()
 }
 
-test "so does every sensor of an empty log, if there's a period" {
+test "every sensor of an empty log fails as silent, if there's a period" {
   timed = Terms { ..patient_terms(), start: at(8, 0), end: at(8, 20) }
   expect inspected([], timed).reasons == [:silent(1), :silent(2)]
   expect inspected([], patient_terms()).reasons == [:no_period]
@@ -71,7 +71,7 @@ test "with no end given, a load fails if it's still hot when the log stops" {
   expect alone.reasons == [:stopped_out_of_range(1)]
 }
 
-test "so it does if a sensor is too cold at its own last reading, before the others stop" {
+test "with no end given, a load fails if a sensor ends too cold, even before the others stop" {
   second = [reading_at(at(8, 0), 4_000, sensor: 2), reading_at(at(8, 15), 1_900, sensor: 2)]
   var terms = untimed([chilled(1), chilled(2)])
   terms.sensors[1].allowances.too_cold = 10m

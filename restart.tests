@@ -238,7 +238,7 @@ test "no mix of power cuts, restarts and edits makes a wrong log clean, or reope
 }
 
 // This puts a power cut between every two writes, without relying on the draw.
-test "nor does any short mix of them" {
+test "no four power cuts, restarts or edits in a row make a wrong log clean, or reopen a trip" {
   choices: List<Step> = [
     :record(4_100),
     :restart,

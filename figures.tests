@@ -1,5 +1,5 @@
 // Which readings count toward a report's totals, extremes and stretches.
-import ./coldchain { Reading, SensorReport, SensorTerms, inspect, verify }
+import ./coldchain { Entry, Reading, SensorReport, SensorTerms, inspect, verify }
 import ./sample_loads { figures, figures_of_six, inspected, six_readings, trip }
 import ./samples {
   at, chilled, reading_at, sample_key, sample_terms, stretch, totals_of, write_log,
@@ -52,6 +52,25 @@ test "readings from an edit or a cut onward count for nothing" {
   expect report.sensors == [figures(totals, 2_000, 8_000, [stretch(35, 60, :silent)])]
   expect report.reasons == [:log_not_clean, :silent(1)] and report.not_in_terms.is_empty()
   expect report.verdict == verify(sample_key(), trip, log, seal)
+}
+
+test "the readings after one that was removed count for nothing" {
+  var (log, seal) = write_log(sample_key(), trip, six_readings())
+  _ = log.remove(2)
+  report = inspect(sample_key(), trip, log, seal, sample_terms())
+  expect report.verdict.first_bad == 2 and report.verdict.ending == :truncated(1)
+
+  totals = totals_of(in_range: 25m, silent: 35m)
+  expect report.sensors == [figures(totals, 4_100, 8_000, [stretch(25, 60, :silent)])]
+  expect report.reasons == [:log_not_clean, :silent(1)]
+}
+
+test "a reading that's added with a copy of the last tag counts for nothing" {
+  var (log, seal) = write_log(sample_key(), trip, six_readings())
+  log.push(Entry { reading: reading_at(at(8, 55), 30_000), tag: log[5].tag })
+  report = inspect(sample_key(), trip, log, seal, sample_terms())
+  expect report.verdict.first_bad == 6 and report.verdict.ending == :overlong(1)
+  expect report.sensors == [figures_of_six()] and report.reasons == [:log_not_clean]
 }
 
 test "a log with no seal has its figures, but fails" {

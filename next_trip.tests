@@ -1,7 +1,7 @@
 // What power cuts do to one trip after another, when they share a safe place.
-import ./coldchain { Seal }
-import ./host as hosts { Host, Kept }
-import ./samples { sample_readings }
+import ./coldchain { Seal, verify }
+import ./host as hosts { Host, Kept, Stored }
+import ./samples { sample_key, sample_readings }
 
 // Each trip takes 13 writes, and settling the first before the second takes one more.
 test "two loads in a row are clean, whichever write the power fails after" {
@@ -25,6 +25,17 @@ test "a trip that's still open when the next load comes is ended first, with wha
 
   host.expect_unbroken("load 4411", readings[..3])
   host.expect_unbroken("load 4412", readings)
+}
+
+test "a host that comes back with another key sets aside the seal that it hadn't stored" {
+  var host = Host.new()
+  host.carry("load 4411", sample_readings(5), writes: 12)
+  host.key = 1
+  host.carry("load 4412", sample_readings(5))
+
+  Stored { log, seal } = host.stored["load 4411"]
+  expect verify(sample_key(), "load 4411", log, seal).ending == :no_seal
+  expect host.set_aside is [spare] and verify(sample_key(), "load 4411", log, spare).is_clean()
 }
 
 // A trip of one reading takes five writes, so the power can fail in it or in settling another.

@@ -1,9 +1,11 @@
 // When a load fails, and the reasons that are given. clocks.tests has those for being out of order.
-import ./coldchain { Stretch, Terms }
+import ./coldchain { Extremes, Period, SensorTerms, Stretch, Terms, inspect }
 import ./sample_loads {
-  expect_no_period, figures, figures_of_six, inspected, series, six_readings, untimed,
+  expect_no_period, figures, figures_of_six, inspected, series, six_readings, trip, untimed,
 }
-import ./samples { at, chilled, reading_at, sample_terms, stretch, totals_of }
+import ./samples {
+  at, chilled, reading_at, sample_key, sample_terms, stretch, totals_of, write_log,
+}
 
 // Sensors 1 and 2, which may each be silent for twenty minutes.
 fn patient_terms() -> Terms {
@@ -95,6 +97,23 @@ test "a sensor has stopped out of range even if its last reading is before the p
   expect report.reasons == [:silent(2), :stopped_out_of_range(2)]
 }
 
+test "a sensor has stopped out of range if its last good reading is, whatever follows an edit" {
+  var (log, seal) = write_log(sample_key(), trip, six_readings())
+  log[4].reading.millidegrees = 4_000
+  report = inspect(sample_key(), trip, log, seal, untimed())
+  expect report.period == Period { start: at(8, 0), end: at(8, 30) + 1us }
+  expect report.sensors[0].totals == totals_of(in_range: 30m, too_warm: 1us)
+  expect report.reasons == [:log_not_clean, :stopped_out_of_range(1)]
+}
+
+test "a sensor that ends both too cold and too warm has stopped out of range once" {
+  readings = series(at(8, 0), [4_000, 30_000]) + [reading_at(at(8, 10), 1_000)]
+  report = inspected(readings, untimed())
+  expect report.sensors[0].totals == totals_of(in_range: 10m, too_cold: 1us)
+  expect report.sensors[0].extremes == Extremes { lowest: 1_000, highest: 30_000 }
+  expect report.reasons == [:too_cold(1), :stopped_out_of_range(1)]
+}
+
 test "a sensor's reasons come in one order, and it gives none if there's no period" {
   readings = [reading_at(at(8, 40), 30_000), reading_at(at(8, 0), 1_000)]
   var terms = untimed()
@@ -106,4 +125,18 @@ test "a sensor's reasons come in one order, and it gives none if there's no peri
     == [:too_cold(1), :too_warm(1), :silent(1), :out_of_order(1), :stopped_out_of_range(1)]
 
   expect_no_period(inspected(readings, Terms { ..terms, start: at(9, 0) }))
+}
+
+test "reasons come sensor by sensor, in the terms' order" {
+  readings = [
+    reading_at(at(8, 0), 1_000),
+    reading_at(at(8, 20), 4_000),
+    reading_at(at(8, 0), -18_000, sensor: 2),
+    reading_at(at(8, 20), -10_000, sensor: 2),
+    reading_at(at(8, 10), -18_000, sensor: 2),
+  ]
+
+  frozen = SensorTerms { ..chilled(2), lowest: -25_000, highest: -15_000 }
+  expect inspected(readings, untimed([frozen, chilled(1)])).reasons
+    == [:out_of_order(2), :stopped_out_of_range(2), :too_cold(1), :silent(1)]
 }

@@ -1,7 +1,9 @@
 // What power cuts and edits do to one trip. next_trip.tests goes on from one trip to the next.
-import ./coldchain { Checkpoint, Entry, Reading, Seal, resume, verify }
+import ./coldchain { Checkpoint, Entry, Reading, Seal, inspect, resume, verify }
 import ./host as hosts { Host, Kept, Stored, unbroken }
-import ./samples { five_readings, sample_key, sample_readings }
+import ./samples {
+  at, five_readings, reading_at, sample_key, sample_readings, sample_terms, stretch, totals_of,
+}
 
 const trip = "load 4411"
 
@@ -64,6 +66,43 @@ test "a trip that has only started carries on, and can be sealed with no reading
   host.restart()
   host.end_trip()
   host.expect_unbroken(trip, [])
+}
+
+test "the time that the power was off counts as silent, though the log is clean" {
+  var host = host_after(0)
+  host.writes_left = 5
+  for minute in [0, 10, 20] { host.record(reading_at(at(8, minute), 4_000)) }
+  expect host.stored[trip].log.size == 2 and host.recorded.size == 3
+
+  host.restart()
+  host.record(reading_at(at(8, 50), 4_000))
+  host.end_trip()
+
+  Stored { log, seal } = host.stored[trip]
+  var terms = sample_terms()
+  report = inspect(sample_key(), trip, log, seal, terms)
+  expect report.verdict.is_clean() and report.reasons == [:silent(1)]
+  expect report.sensors[0].totals == totals_of(in_range: 45m, silent: 15m)
+  expect report.sensors[0].stretches == [stretch(35, 50, :silent)]
+
+  terms.sensors[0].allowances.silent = 15m
+  expect inspect(sample_key(), trip, log, seal, terms).passes()
+}
+
+test "a trip with an empty name carries on, and isn't the trip whose name is a space" {
+  var host = Host.new()
+  host.writes_left = 1
+  host.start_trip("")
+  host.restart()
+  expect host.open is some((_, logger)) and logger.count == 0 and host.stored[""].log.is_empty()
+  host.end_trip()
+
+  Stored { log, seal } = host.stored[""]
+  report = inspect(sample_key(), "", log, seal, sample_terms())
+  expect report.verdict.is_clean() and report.reasons == [:silent(1)]
+
+  verdict = verify(sample_key(), " ", log, seal)
+  expect verdict.ending == :bad_seal and verdict.first_bad is none
 }
 
 test "a trip that ended before its seal was stored gets that seal" {

@@ -10,10 +10,10 @@ pub module
 must be proved
 must only panic explicitly
 
-import ./course { goes_back, is_last_seen_in_range }
 import ./key as keys { keyed_hash }
 import ./period as periods { is_period_for }
-import ./report as reports { is_allowed, is_report_on, lists_the_others, readings_of, report_on }
+import ./reasons as failing { is_allowed, out_of_order, stopped_out_of_range }
+import ./report as reports { is_report_on, lists_the_others, readings_of, report_on }
 import ./sensor as one_sensor
 import ./tags { reading_message, reading_tag, seal_message, seal_tag, trip_tag }
 import ./terms as paperwork { refusal }
@@ -30,7 +30,7 @@ pub type BadTerms = paperwork.BadTerms
 
 pub type Report = reports.Report
 pub type Period = periods.Period
-pub type Reason = reports.Reason
+pub type Reason = failing.Reason
 pub type SensorReport = one_sensor.SensorReport
 pub type Totals = one_sensor.Totals
 pub type Extremes = one_sensor.Extremes
@@ -361,8 +361,8 @@ pub fn inspect(key: Key, trip: Str, log: [Entry], seal: Seal?, terms: Terms) -> 
         and every i, own in terms.sensors {
           readings = readings_of(good_part(log, result.verdict), own.sensor)
           is_allowed(result.sensors[i].totals, own.allowances, period)
-            and not goes_back(readings)
-            and (terms.end is not none or is_last_seen_in_range(readings, own))
+            and not out_of_order(readings)
+            and (terms.end is not none or not stopped_out_of_range(readings, own))
         })
   }
 

@@ -512,7 +512,7 @@ pub proof fn passing_load_is_in_time_order(
 
 // If a load passes with no end given, each reading of its terms' sensors is within the limits, or
 // else that sensor has a reading with a later time.
-pub proof fn passing_load_was_last_seen_in_range(
+pub proof fn passing_load_has_not_stopped_out_of_range(
   key: Key,
   trip: Str,
   log: [Entry],

@@ -57,7 +57,7 @@ pub type Allowances = paperwork.Allowances
 pub type BadTerms = paperwork.BadTerms
 pub type Report = reports.Report
 pub type Period = periods.Period
-pub type Reason = reports.Reason
+pub type Reason = failing.Reason
 pub type SensorReport = one_sensor.SensorReport
 pub type Totals = one_sensor.Totals
 pub type Extremes = one_sensor.Extremes
@@ -129,6 +129,12 @@ pub type Report {
   pub readonly not_in_terms: List<u64>,
   pub readonly reasons: List<Reason>,
 }
+pub fn Report.passes(self) -> Bool
+
+period.stet
+pub data Period { start: Moment, end: Moment } where start < end
+
+reasons.stet
 pub type Reason =
   | log_not_clean
   | no_period
@@ -137,10 +143,6 @@ pub type Reason =
   | silent(u64)
   | out_of_order(u64)
   | stopped_out_of_range(u64)
-pub fn Report.passes(self) -> Bool
-
-period.stet
-pub data Period { start: Moment, end: Moment } where start < end
 
 sensor.stet
 pub data SensorReport {
@@ -166,7 +168,7 @@ pub type Allowances = paperwork.Allowances
 pub type BadTerms = paperwork.BadTerms
 pub type Report = reports.Report
 pub type Period = periods.Period
-pub type Reason = reports.Reason
+pub type Reason = failing.Reason
 pub type SensorReport = one_sensor.SensorReport
 pub type Totals = one_sensor.Totals
 pub type Extremes = one_sensor.Extremes

@@ -46,7 +46,8 @@ pub data Seal { count: Size, last_tag: Tag, tag: Tag }
 // Tags one trip's readings, in order. It can't be copied, since that would fork the chain.
 pub unique type Logger {
   key: Key,
-  start: Tag,
+  // The trip's tag, which the chain starts from.
+  origin: Tag,
   pub readonly count: Size,
   pub readonly last_tag: Tag,
 }
@@ -57,8 +58,8 @@ pub fn Logger.new(key: Key, trip: Str) -> Logger {
   claim never panics
   claim terminates
 
-  start = trip_tag(key, trip)
-  Logger { key: copy key, start, count: 0, last_tag: start }
+  origin = trip_tag(key, trip)
+  Logger { key: copy key, origin, count: 0, last_tag: origin }
 }
 
 // Adds a reading to the chain, and returns the tag to store beside it.
@@ -85,7 +86,7 @@ pub fn Logger.seal(take self) -> Seal {
   claim never panics
   claim terminates
 
-  Seal { count: @count, last_tag: @last_tag, tag: seal_tag(@key, @start, @count, @last_tag) }
+  Seal { count: @count, last_tag: @last_tag, tag: seal_tag(@key, @origin, @count, @last_tag) }
 }
 
 // What a host keeps in its safe place, along with the trip's name, so that a trip survives a
@@ -105,7 +106,7 @@ pub fn Logger.new_with_checkpoint(key: Key, trip: Str) -> (Logger, Checkpoint) {
   claim terminates
 
   logger = Logger.new(key, trip)
-  checkpoint = Checkpoint.started(logger.start)
+  checkpoint = Checkpoint.started(logger.origin)
   (logger, checkpoint)
 }
 
@@ -159,34 +160,34 @@ pub fn resume(key: Key, trip: Str, log: [Entry], kept: Checkpoint) -> Resumption
       and (is_at_end(origin, log, kept) or is_one_past_end(key, origin, log, kept)))
 
   var logger = Logger.new(key, trip)
-  start = logger.start
+  origin = logger.origin
   match kept {
-    :started(tag) => if tag == start and log.is_empty() {
+    :started(tag) => if tag == origin and log.is_empty() {
       :carry_on(logger, none)
     } else {
       :refused
     }
     :recorded(count, last) => {
-      if not leads_to(key, start, log, count, last) { return :refused }
+      if not leads_to(key, origin, log, count, last) { return :refused }
       logger.count = count
       logger.last_tag = last.tag
       :carry_on(logger, if log.size < count { last } else { none })
     }
     :ended(seal) => {
-      if seal.tag != seal_tag(key, start, seal.count, seal.last_tag) { return :refused }
+      if not has_right_tag(key, origin, seal) { return :refused }
       :already_ended(seal)
     }
   }
 }
 
 // Whether a log is a chain of `count` entries that ends with `last`, or lacks only that one.
-fn leads_to(key: Key, start: Tag, log: [Entry], count: Size, last: Entry) -> Bool {
+fn leads_to(key: Key, origin: Tag, log: [Entry], count: Size, last: Entry) -> Bool {
   if log.size != count - 1 and not (log.size == count and log.last() == last) { return false }
 
   position = count - 1
   earlier = log[..position]
-  find_bad_tag(key, start, earlier) is none
-    and last.tag == reading_tag(key, position, earlier.last()?.tag else start, last.reading)
+  find_bad_tag(key, origin, earlier) is none
+    and last.tag == reading_tag(key, position, earlier.last()?.tag else origin, last.reading)
 }
 
 // What `verify` found. `first_bad` is the position, from 0, of the first tag that doesn't fit.
@@ -276,31 +277,37 @@ pub fn verify(key: Key, trip: Str, log: [Entry], seal: Seal?) -> Verdict {
       and seal is some(given)
       and is_seal_of(key, origin, log, given))
 
-  start = trip_tag(key, trip)
+  origin = trip_tag(key, trip)
   Verdict {
     size: log.size,
-    first_bad: find_bad_tag(key, start, log),
-    ending: compare_with_seal(key, start, log, seal),
+    first_bad: find_bad_tag(key, origin, log),
+    ending: compare_with_seal(key, origin, log, seal),
   }
 }
 
-fn compare_with_seal(key: Key, start: Tag, log: [Entry], given: Seal?) -> Ending {
+fn compare_with_seal(key: Key, origin: Tag, log: [Entry], given: Seal?) -> Ending {
   seal = given else return :no_seal
-  if seal.tag != seal_tag(key, start, seal.count, seal.last_tag) { return :bad_seal }
+  if not has_right_tag(key, origin, seal) { return :bad_seal }
   if log.size < seal.count { return :truncated(seal.count - log.size) }
   if log.size > seal.count { return :overlong(log.size - seal.count) }
-  last_tag = log.last()?.tag else start
+  last_tag = log.last()?.tag else origin
   if last_tag == seal.last_tag { :complete } else { :wrong_last_tag }
+}
+
+// Whether a seal was made with this key for this trip, and hasn't been edited.
+fn has_right_tag(key: Key, origin: Tag, seal: Seal) -> Bool {
+  seal.tag == seal_tag(key, origin, seal.count, seal.last_tag)
 }
 
 // Each hash takes the stored tag before it, and not the last hash's result, so the processor can
 // overlap them. The two are equal for as long as the loop runs.
-fn find_bad_tag(key: Key, start: Tag, log: [Entry]) -> Size? {
+fn find_bad_tag(key: Key, origin: Tag, log: [Entry]) -> Size? {
   claim never allocates
 
-  var previous = start
+  var previous = origin
   for position, entry in log {
-    invariant previous == tag_before(start, log, position) and fits_up_to(key, start, log, position)
+    invariant previous == tag_before(origin, log, position)
+      and fits_up_to(key, origin, log, position)
 
     if entry.tag != reading_tag(key, position, previous, entry.reading) { return position }
     previous = entry.tag
@@ -373,55 +380,55 @@ pub fn inspect(key: Key, trip: Str, log: [Entry], seal: Seal?, terms: Terms) -> 
 
 // The claims are written in terms of these definitions, which are never compiled.
 
-pub spec fn tag_before(start: Tag, log: [Entry], position: Int) -> Tag {
+pub spec fn tag_before(origin: Tag, log: [Entry], position: Int) -> Tag {
   require 0 <= position <= log.size
 
-  if position == 0 { start } else { log[position - 1].tag }
+  if position == 0 { origin } else { log[position - 1].tag }
 }
 
 // Whether an entry's tag is the keyed hash of its position, the tag before it and its reading.
-pub spec fn fits(key: Key, start: Tag, log: [Entry], position: Size) -> Bool {
+pub spec fn fits(key: Key, origin: Tag, log: [Entry], position: Size) -> Bool {
   position < log.size
     and log[position].tag == keyed_hash(
       key,
-      reading_message(position, tag_before(start, log, position), log[position].reading),
+      reading_message(position, tag_before(origin, log, position), log[position].reading),
     )
 }
 
-pub spec fn fits_up_to(key: Key, start: Tag, log: [Entry], end: Size) -> Bool {
-  every position in 0..end { fits(key, start, log, position) }
+pub spec fn fits_up_to(key: Key, origin: Tag, log: [Entry], end: Size) -> Bool {
+  every position in 0..end { fits(key, origin, log, position) }
 }
 
 // Whether a seal's tag is the keyed hash of its trip, its count and its last tag.
-pub spec fn is_genuine(key: Key, start: Tag, seal: Seal) -> Bool {
-  seal.tag == keyed_hash(key, seal_message(start, seal.count, seal.last_tag))
+pub spec fn is_genuine(key: Key, origin: Tag, seal: Seal) -> Bool {
+  seal.tag == keyed_hash(key, seal_message(origin, seal.count, seal.last_tag))
 }
 
-pub spec fn is_seal_of(key: Key, start: Tag, log: [Entry], seal: Seal) -> Bool {
-  is_genuine(key, start, seal)
+pub spec fn is_seal_of(key: Key, origin: Tag, log: [Entry], seal: Seal) -> Bool {
+  is_genuine(key, origin, seal)
     and seal.count == log.size
-    and seal.last_tag == tag_before(start, log, log.size)
+    and seal.last_tag == tag_before(origin, log, log.size)
 }
 
-pub spec fn Logger.is_for(self, key: Key, start: Tag) -> Bool {
-  identical(@key, key) and @start == start
+pub spec fn Logger.is_for(self, key: Key, origin: Tag) -> Bool {
+  identical(@key, key) and @origin == origin
 }
 
 // Whether a checkpoint is that of an open trip that has recorded just this log.
-pub spec fn is_at_end(start: Tag, log: [Entry], kept: Checkpoint) -> Bool {
+pub spec fn is_at_end(origin: Tag, log: [Entry], kept: Checkpoint) -> Bool {
   match kept {
-    :started(tag) => log.size == 0 and tag == start
+    :started(tag) => log.size == 0 and tag == origin
     :recorded(count, last) => log.size == count and count > 0 and log[count - 1] == last
     :ended(_) => false
   }
 }
 
 // Whether a checkpoint holds an entry that would fit next in a log.
-pub spec fn is_one_past_end(key: Key, start: Tag, log: [Entry], kept: Checkpoint) -> Bool {
+pub spec fn is_one_past_end(key: Key, origin: Tag, log: [Entry], kept: Checkpoint) -> Bool {
   kept is :recorded(count, last)
     and count == log.size + 1
     and last.tag
-      == keyed_hash(key, reading_message(log.size, tag_before(start, log, log.size), last.reading))
+      == keyed_hash(key, reading_message(log.size, tag_before(origin, log, log.size), last.reading))
 }
 
 // The entries that a log's verdict marks good.

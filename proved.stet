@@ -21,20 +21,21 @@ pub data Written { log: List<Entry>, seal: Seal }
 
 // Does what a logger's host does on one trip.
 pub fn write(key: Key, trip: Str, readings: [Reading]) -> Written {
-  spec start = trip_tag(key, trip)
+  spec origin = trip_tag(key, trip)
 
   claim result.log.size == readings.size
   claim every i in 0..readings.size { result.log[i].reading == readings[i] }
-  claim fits_up_to(key, start, result.log, readings.size)
-  claim is_seal_of(key, start, result.log, result.seal)
+  claim fits_up_to(key, origin, result.log, readings.size)
+  claim is_seal_of(key, origin, result.log, result.seal)
 
   // The laws below are about trips that get written, so they'd hold of a logger that refused some.
   claim never panics
 
   var logger = Logger.new(key, trip), log = List<Entry>()
   for done, reading in readings {
-    invariant log.size == done and logger.count == done and logger.is_for(key, start)
-    invariant logger.last_tag == tag_before(start, log, done) and fits_up_to(key, start, log, done)
+    invariant log.size == done and logger.count == done and logger.is_for(key, origin)
+    invariant logger.last_tag == tag_before(origin, log, done)
+      and fits_up_to(key, origin, log, done)
 
     log.push(Entry { reading, tag: logger.record(reading) })
   }
@@ -107,15 +108,15 @@ pub proof fn altered_reading_changes_later_tags(
 ) {
   require at <= later, later < readings.size, later < altered.size, altered[at] != readings[at]
 
-  spec start = trip_tag(key, trip)
+  spec origin = trip_tag(key, trip)
 
   claim if write(key, trip, readings) returns real and write(key, trip, altered) returns other {
     real.log[later].tag != other.log[later].tag
-      or chains_collide(key, start, real.log, start, other.log, later + 1)
+      or chains_collide(key, origin, real.log, origin, other.log, later + 1)
   }
 
   if write(key, trip, readings) returns real and write(key, trip, altered) returns other {
-    chains_stay_apart(key, start, real.log, start, other.log, at, later)
+    chains_stay_apart(key, origin, real.log, origin, other.log, at, later)
   }
 }
 
@@ -148,15 +149,19 @@ pub proof fn other_trips_log_is_refused(
 ) {
   require trip != other_trip
 
-  spec start = trip_tag(key, trip)
-  spec other_start = trip_tag(key, other_trip)
+  spec origin = trip_tag(key, trip)
+  spec other_origin = trip_tag(key, other_trip)
 
   claim if write(key, other_trip, other_readings) returns other
       and verify(key, trip, other.log, other.seal) returns verdict {
     (verdict.ending is :bad_seal and (other.log.is_empty() or verdict.first_bad == 0))
       or names_collide(key, trip, other_trip)
-      or collide(key, message_of_seal(start, other.seal), message_of_seal(other_start, other.seal))
-      or chains_collide(key, start, other.log, other_start, other.log, min(1, other.log.size))
+      or collide(
+        key,
+        message_of_seal(origin, other.seal),
+        message_of_seal(other_origin, other.seal),
+      )
+      or chains_collide(key, origin, other.log, other_origin, other.log, min(1, other.log.size))
   }
 
   if trip_message(trip) == trip_message(other_trip) { trip_message_omits_nothing(trip, other_trip) }
@@ -175,19 +180,19 @@ pub proof fn first_change_is_reported(
 ) {
   require trip != other_trip, at < found.size, at <= readings.size
 
-  spec start = trip_tag(key, trip)
-  spec other_start = trip_tag(key, other_trip)
-  spec message = message_at(start, found, at)
+  spec origin = trip_tag(key, trip)
+  spec other_origin = trip_tag(key, other_trip)
+  spec message = message_at(origin, found, at)
 
   claim if write(key, trip, readings) returns real
       and write(key, other_trip, other_readings) returns other
       and is_first_change(real.log, found, at) {
     verify(key, trip, found, seal).first_bad == at
       or (found[at].tag == keyed_hash(key, message)
-        and not was_hashed(trip, start, real, message)
-        and not was_hashed(other_trip, other_start, other, message))
+        and not was_hashed(trip, origin, real, message)
+        and not was_hashed(other_trip, other_origin, other, message))
       or names_collide(key, trip, other_trip)
-      or chains_collide(key, start, real.log, other_start, other.log, min(at, other.log.size))
+      or chains_collide(key, origin, real.log, other_origin, other.log, min(at, other.log.size))
   }
 
   if trip_message(trip) == trip_message(other_trip) { trip_message_omits_nothing(trip, other_trip) }
@@ -196,8 +201,8 @@ pub proof fn first_change_is_reported(
   // at this position.
   if write(key, trip, readings) returns real
       and write(key, other_trip, other_readings) returns other {
-    if start != other_start and 0 < at < other.log.size {
-      chains_stay_apart(key, start, real.log, other_start, other.log, 0, at - 1)
+    if origin != other_origin and 0 < at < other.log.size {
+      chains_stay_apart(key, origin, real.log, other_origin, other.log, 0, at - 1)
     }
   }
 }
@@ -214,15 +219,15 @@ pub proof fn changed_seal_is_reported(
 ) {
   require trip != other_trip
 
-  spec start = trip_tag(key, trip)
-  spec message = message_of_seal(start, seal)
+  spec origin = trip_tag(key, trip)
+  spec message = message_of_seal(origin, seal)
 
   claim if write(key, trip, readings) returns real
       and write(key, other_trip, other_readings) returns other
       and seal != real.seal {
     verify(key, trip, found, seal).ending is :bad_seal
       or (seal.tag == keyed_hash(key, message)
-        and not was_hashed(trip, start, real, message)
+        and not was_hashed(trip, origin, real, message)
         and not was_hashed(other_trip, trip_tag(key, other_trip), other, message))
       or names_collide(key, trip, other_trip)
   }
@@ -234,20 +239,21 @@ pub data Kept { log: List<Entry>, seal: Seal, open: Checkpoint, ended: Checkpoin
 // Does what a host with a safe place does on one trip. The laws below hold for any readings, so
 // `open` stands for the checkpoint at any point in a trip.
 pub fn keep(key: Key, trip: Str, readings: [Reading]) -> Kept {
-  spec start = trip_tag(key, trip)
+  spec origin = trip_tag(key, trip)
 
   claim result.log.size == readings.size
   claim every i in 0..readings.size { result.log[i].reading == readings[i] }
-  claim fits_up_to(key, start, result.log, readings.size)
-  claim is_seal_of(key, start, result.log, result.seal)
-  claim is_at_end(start, result.log, result.open) and result.ended == :ended(result.seal)
+  claim fits_up_to(key, origin, result.log, readings.size)
+  claim is_seal_of(key, origin, result.log, result.seal)
+  claim is_at_end(origin, result.log, result.open) and result.ended == :ended(result.seal)
   claim never panics
 
   var (logger, open) = Logger.new_with_checkpoint(key, trip)
   var log = List<Entry>()
   for done, reading in readings {
-    invariant log.size == done and logger.count == done and logger.is_for(key, start)
-    invariant logger.last_tag == tag_before(start, log, done) and fits_up_to(key, start, log, done)
+    invariant log.size == done and logger.count == done and logger.is_for(key, origin)
+    invariant logger.last_tag == tag_before(origin, log, done)
+      and fits_up_to(key, origin, log, done)
 
     (entry, checkpoint) = logger.record_with_checkpoint(reading)
     open = checkpoint
@@ -290,17 +296,17 @@ pub proof fn ended_trip_gets_its_seal(key: Key, trip: Str, readings: [Reading], 
 
 // `found` is any log at all. Even a forged tag is no help, since the last one is in the safe place.
 pub proof fn edited_log_is_refused(key: Key, trip: Str, readings: [Reading], found: [Entry]) {
-  spec start = trip_tag(key, trip)
+  spec origin = trip_tag(key, trip)
 
   claim if keep(key, trip, readings) returns kept {
     resume(key, trip, found, kept.open) is :refused
       or (found.size >= readings.size - 1 and found == kept.log.first_items(found.size))
-      or restored_collides(key, start, kept.log, start, found)
+      or restored_collides(key, origin, kept.log, origin, found)
   }
 
   if keep(key, trip, readings) returns kept
       and resume(key, trip, found, kept.open) is :carry_on(_, _) {
-    chains_met_all_along(key, start, kept.log, start, found, found.size)
+    chains_met_all_along(key, origin, kept.log, origin, found, found.size)
   }
 }
 
@@ -314,24 +320,28 @@ pub proof fn other_trips_checkpoint_is_refused(
 ) {
   require trip != other_trip
 
-  spec start = trip_tag(key, trip)
-  spec other_start = trip_tag(key, other_trip)
+  spec origin = trip_tag(key, trip)
+  spec other_origin = trip_tag(key, other_trip)
 
   claim if keep(key, other_trip, other_readings) returns other {
     resume(key, trip, found, other.open) is :refused
       or names_collide(key, trip, other_trip)
-      or restored_collides(key, other_start, other.log, start, found)
+      or restored_collides(key, other_origin, other.log, origin, found)
   }
 
   claim if keep(key, other_trip, other_readings) returns other {
     resume(key, trip, found, other.ended) is :refused
       or names_collide(key, trip, other_trip)
-      or collide(key, message_of_seal(start, other.seal), message_of_seal(other_start, other.seal))
+      or collide(
+        key,
+        message_of_seal(origin, other.seal),
+        message_of_seal(other_origin, other.seal),
+      )
   }
 
   if keep(key, other_trip, other_readings) returns other
       and resume(key, trip, found, other.open) is :carry_on(_, _) {
-    chains_met_all_along(key, other_start, other.log, start, found, found.size)
+    chains_met_all_along(key, other_origin, other.log, origin, found, found.size)
   }
 }
 
@@ -344,8 +354,8 @@ pub proof fn open_checkpoint_is_no_seal(
   found: [Entry],
   seal: Seal,
 ) {
-  spec start = trip_tag(key, trip)
-  spec message = message_of_seal(start, seal)
+  spec origin = trip_tag(key, trip)
+  spec message = message_of_seal(origin, seal)
 
   claim if keep(key, trip, readings) returns kept
       and verify(key, trip, found, seal) returns verdict {
@@ -354,7 +364,7 @@ pub proof fn open_checkpoint_is_no_seal(
         seal.tag != tag or verdict.ending is :bad_seal or collide(key, message, trip_message(trip))
       :recorded(count, last) => seal.tag != last.tag
         or verdict.ending is :bad_seal
-        or collide(key, message, message_at(start, kept.log, count - 1))
+        or collide(key, message, message_at(origin, kept.log, count - 1))
       :ended(_) => false
     }
   }
@@ -557,58 +567,58 @@ pub proof fn passing_load_was_measured(
 // Two chains that have the same tag before some position are the same up to it.
 proof fn chains_met_all_along(
   key: Key,
-  start: Tag,
+  origin: Tag,
   log: [Entry],
-  other_start: Tag,
+  other_origin: Tag,
   other: [Entry],
   end: Size,
 ) {
   require end <= log.size, end <= other.size
-  require fits_up_to(key, start, log, end), fits_up_to(key, other_start, other, end)
+  require fits_up_to(key, origin, log, end), fits_up_to(key, other_origin, other, end)
   decreases end
 
-  claim tag_before(start, log, end) != tag_before(other_start, other, end)
-    or (start == other_start and every i in 0..end { log[i] == other[i] })
-    or chains_collide(key, start, log, other_start, other, end)
+  claim tag_before(origin, log, end) != tag_before(other_origin, other, end)
+    or (origin == other_origin and every i in 0..end { log[i] == other[i] })
+    or chains_collide(key, origin, log, other_origin, other, end)
 
   if end > 0 {
-    chains_met_all_along(key, start, log, other_start, other, end - 1)
+    chains_met_all_along(key, origin, log, other_origin, other, end - 1)
   }
 }
 
-// Two chains with the same start and the same readings have the same tags.
-proof fn chains_stay_together(key: Key, start: Tag, log: [Entry], other: [Entry], end: Size) {
+// Two chains with the same origin and the same readings have the same tags.
+proof fn chains_stay_together(key: Key, origin: Tag, log: [Entry], other: [Entry], end: Size) {
   require end <= log.size, end <= other.size
-  require fits_up_to(key, start, log, end), fits_up_to(key, start, other, end)
+  require fits_up_to(key, origin, log, end), fits_up_to(key, origin, other, end)
   require every i in 0..end { log[i].reading == other[i].reading }
   decreases end
 
   claim every i in 0..end { log[i] == other[i] }
 
-  if end > 0 { chains_stay_together(key, start, log, other, end - 1) }
+  if end > 0 { chains_stay_together(key, origin, log, other, end - 1) }
 }
 
 // Two chains that differ in a reading, or in the tag before it, differ in every tag from there on.
 proof fn chains_stay_apart(
   key: Key,
-  start: Tag,
+  origin: Tag,
   log: [Entry],
-  other_start: Tag,
+  other_origin: Tag,
   other: [Entry],
   at: Size,
   later: Size,
 ) {
   require at <= later, later < log.size, later < other.size
-  require fits_up_to(key, start, log, log.size), fits_up_to(key, other_start, other, other.size)
+  require fits_up_to(key, origin, log, log.size), fits_up_to(key, other_origin, other, other.size)
   require log[at].reading != other[at].reading
-    or tag_before(start, log, at) != tag_before(other_start, other, at)
+    or tag_before(origin, log, at) != tag_before(other_origin, other, at)
   decreases later
 
   claim log[later].tag != other[later].tag
-    or chains_collide(key, start, log, other_start, other, later + 1)
+    or chains_collide(key, origin, log, other_origin, other, later + 1)
 
   if at < later {
-    chains_stay_apart(key, start, log, other_start, other, at, later - 1)
+    chains_stay_apart(key, origin, log, other_origin, other, at, later - 1)
   }
 }
 
@@ -623,16 +633,16 @@ spec fn names_collide(key: Key, trip: Str, other: Str) -> Bool {
 // Whether two logs' messages collide at some position before `end`.
 spec fn chains_collide(
   key: Key,
-  start: Tag,
+  origin: Tag,
   log: [Entry],
-  other_start: Tag,
+  other_origin: Tag,
   other: [Entry],
   end: Int,
 ) -> Bool {
   require 0 <= end, end <= log.size, end <= other.size
 
   any i in 0..end {
-    collide(key, message_at(start, log, i), message_at(other_start, other, i))
+    collide(key, message_at(origin, log, i), message_at(other_origin, other, i))
   }
 }
 
@@ -640,29 +650,29 @@ spec fn chains_collide(
 // that includes the message for the real entry that would be put after it.
 spec fn restored_collides(
   key: Key,
-  start: Tag,
+  origin: Tag,
   real: [Entry],
-  found_start: Tag,
+  found_origin: Tag,
   found: [Entry],
 ) -> Bool {
   end = found.size
-  chains_collide(key, start, real, found_start, found, min(end, real.size))
+  chains_collide(key, origin, real, found_origin, found, min(end, real.size))
     or (end < real.size
       and collide(
         key,
-        message_at(start, real, end),
-        reading_message(end, tag_before(found_start, found, end), real[end].reading),
+        message_at(origin, real, end),
+        reading_message(end, tag_before(found_origin, found, end), real[end].reading),
       ))
 }
 
-spec fn message_at(start: Tag, log: [Entry], at: Size) -> [u8; 37] {
+spec fn message_at(origin: Tag, log: [Entry], at: Size) -> [u8; 37] {
   require at < log.size
 
-  reading_message(at, tag_before(start, log, at), log[at].reading)
+  reading_message(at, tag_before(origin, log, at), log[at].reading)
 }
 
-spec fn message_of_seal(start: Tag, seal: Seal) -> [u8; 25] {
-  seal_message(start, seal.count, seal.last_tag)
+spec fn message_of_seal(origin: Tag, seal: Seal) -> [u8; 25] {
+  seal_message(origin, seal.count, seal.last_tag)
 }
 
 spec fn is_first_change(real: [Entry], found: [Entry], at: Size) -> Bool {
@@ -672,24 +682,24 @@ spec fn is_first_change(real: [Entry], found: [Entry], at: Size) -> Bool {
 }
 
 // Whether the logger hashed a message on this trip, for its name, its seal or any of its readings.
-spec fn was_hashed(trip: Str, start: Tag, written: Written, message: [u8]) -> Bool {
+spec fn was_hashed(trip: Str, origin: Tag, written: Written, message: [u8]) -> Bool {
   message == trip_message(trip)
-    or message == message_of_seal(start, written.seal)
-    or any i in 0..written.log.size { message == message_at(start, written.log, i) }
+    or message == message_of_seal(origin, written.seal)
+    or any i in 0..written.log.size { message == message_at(origin, written.log, i) }
 }
 
 // Whether `found[at]` has the right hash of a message that isn't among those of the real log.
-spec fn is_forged_entry(key: Key, start: Tag, real: [Entry], found: [Entry], at: Size) -> Bool {
+spec fn is_forged_entry(key: Key, origin: Tag, real: [Entry], found: [Entry], at: Size) -> Bool {
   require at < found.size
 
-  message = message_at(start, found, at)
+  message = message_at(origin, found, at)
   found[at].tag == keyed_hash(key, message)
-    and every i in 0..real.size { message_at(start, real, i) != message }
+    and every i in 0..real.size { message_at(origin, real, i) != message }
 }
 
 // Whether `found` has the right hash of a message that isn't the real seal's.
-spec fn is_forged_seal(key: Key, start: Tag, real: Seal, found: Seal) -> Bool {
-  message = seal_message(start, found.count, found.last_tag)
+spec fn is_forged_seal(key: Key, origin: Tag, real: Seal, found: Seal) -> Bool {
+  message = seal_message(origin, found.count, found.last_tag)
   found.tag == keyed_hash(key, message)
-    and message != seal_message(start, real.count, real.last_tag)
+    and message != seal_message(origin, real.count, real.last_tag)
 }

@@ -13,7 +13,7 @@ pub data Reading {
   millidegrees: i32,
 }
 
-// Returns the tag that a trip's chain starts from.
+// Returns the trip's tag, which is the origin of its chain.
 pub fn trip_tag(key: Key, trip: Str) -> Tag {
   // The whole name is hashed, exactly as it's given.
   claim result == keyed_hash(key, trip_message(trip))
@@ -45,19 +45,19 @@ pub fn reading_message(position: Size, previous: Tag, reading: Reading) -> [u8; 
   message
 }
 
-// `start` is the trip's tag, so a seal fits only the trip that it was made for.
-pub fn seal_tag(key: Key, start: Tag, count: Size, last_tag: Tag) -> Tag {
-  keyed_hash(key, seal_message(start, count, last_tag))
+// `origin` is the trip's tag, so a seal fits only the trip that it was made for.
+pub fn seal_tag(key: Key, origin: Tag, count: Size, last_tag: Tag) -> Tag {
+  keyed_hash(key, seal_message(origin, count, last_tag))
 }
 
-pub fn seal_message(start: Tag, count: Size, last_tag: Tag) -> [u8; 25] {
+pub fn seal_message(origin: Tag, count: Size, last_tag: Tag) -> [u8; 25] {
   claim little_endian(result[0..8]) == count and little_endian(result[8..16]) == last_tag
-  claim little_endian(result[16..24]) == start and result[24] == 'S'
+  claim little_endian(result[16..24]) == origin and result[24] == 'S'
 
   var message = [u8(0); 25]
   message.store_le64(0, u64(count))
   message.store_le64(8, last_tag)
-  message.store_le64(16, start)
+  message.store_le64(16, origin)
   message[24] = 'S'
   message
 }
@@ -92,15 +92,15 @@ pub proof fn reading_message_omits_nothing(
 
 // Nor can a seal's count or last tag.
 pub proof fn seal_message_omits_nothing(
-  start: Tag,
+  origin: Tag,
   count: Size,
   last_tag: Tag,
-  other_start: Tag,
+  other_origin: Tag,
   other_count: Size,
   other_last_tag: Tag,
 ) {
-  require seal_message(start, count, last_tag)
-    == seal_message(other_start, other_count, other_last_tag)
+  require seal_message(origin, count, last_tag)
+    == seal_message(other_origin, other_count, other_last_tag)
 
-  claim start == other_start and count == other_count and last_tag == other_last_tag
+  claim origin == other_origin and count == other_count and last_tag == other_last_tag
 }

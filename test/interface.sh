@@ -118,7 +118,7 @@ pub type Stretch = one_sensor.Stretch
 pub type Problem = one_sensor.Problem
 pub unique type Logger {
   key: Key,
-  start: Tag,
+  origin: Tag,
   pub readonly count: Size,
   pub readonly last_tag: Tag,
 }

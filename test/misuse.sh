@@ -86,7 +86,7 @@ refused use-after-move 'var spare = logger' '_ = spare.record(reading)' '_ = log
 accepted 'Console.print("{logger.count} {logger.last_tag}")'
 refused private-field 'logger.count = 0'
 refused private-field 'logger.last_tag = 0'
-refused private-field 'logger.start = 0'
+refused private-field 'logger.origin = 0'
 
 # The same goes for a logger that keeps checkpoints, and for one that has been resumed.
 refused use-after-move '_ = logger.seal_with_checkpoint()' '_ = logger.record(reading)'

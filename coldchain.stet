@@ -15,13 +15,20 @@ import ./period as periods { is_period_for }
 import ./reasons as failing { is_allowed, out_of_order, stopped_out_of_range }
 import ./report as reports { is_report_on, lists_the_others, readings_of, report_on }
 import ./sensor as one_sensor
-import ./tags { reading_message, reading_tag, seal_message, seal_tag, trip_tag }
+import ./tags { has_right_tag, reading_message, reading_tag, seal_message, seal_tag, trip_tag }
 import ./terms as paperwork { refusal }
+import ./verdict as verdicts { find_bad_tag, verdict_on }
 
 pub type Key = keys.Key
 pub type WrongKeySize = keys.WrongKeySize
 pub type Reading = tags.Reading
 pub type Tag = tags.Tag
+pub type Entry = tags.Entry
+pub type Seal = tags.Seal
+
+pub type Verdict = verdicts.Verdict
+pub type Ending = verdicts.Ending
+pub type Status = verdicts.Status
 
 pub type Terms = paperwork.Terms
 pub type SensorTerms = paperwork.SensorTerms
@@ -36,12 +43,6 @@ pub type Totals = one_sensor.Totals
 pub type Extremes = one_sensor.Extremes
 pub type Stretch = one_sensor.Stretch
 pub type Problem = one_sensor.Problem
-
-// A reading and its tag, as the host stores them.
-pub data Entry { reading: Reading, tag: Tag }
-
-// How a log ended. Its own tag stops someone who cuts the log from writing a seal to match.
-pub data Seal { count: Size, last_tag: Tag, tag: Tag }
 
 // Tags one trip's readings, in order. It can't be copied, since that would fork the chain.
 pub unique type Logger {
@@ -190,43 +191,6 @@ fn leads_to(key: Key, origin: Tag, log: [Entry], count: Size, last: Entry) -> Bo
     and last.tag == reading_tag(key, position, earlier.last()?.tag else origin, last.reading)
 }
 
-// What `verify` found. `first_bad` is the position, from 0, of the first tag that doesn't fit.
-pub type Verdict { size: Size, pub readonly first_bad: Size?, pub readonly ending: Ending }
-
-// How the end of a log compares with its seal.
-pub type Ending =
-  // The log has the sealed count and the sealed last tag.
-  | complete
-  // The log is short of the sealed count by this many readings.
-  | truncated(Size)
-  // The log is over the sealed count by this many readings.
-  | overlong(Size)
-  // The log has the sealed count, but ends with another tag.
-  | wrong_last_tag
-  // The seal was edited, or is for another key or trip, so readings may be missing.
-  | bad_seal
-  // There's no seal, so readings may be missing.
-  | no_seal
-
-// Whether every tag fits and the log is all that was sealed.
-pub fn Verdict.is_clean(self) -> Bool {
-  claim never panics
-
-  @first_bad is none and @ending is :complete
-}
-
-// The first reading whose tag doesn't fit is bad, and all those after it are unverified.
-pub type Status = good | bad | unverified
-
-// Says whether the reading at a position can be trusted. One that isn't in the log is unverified.
-pub fn Verdict.status(self, position: Size) -> Status {
-  claim never panics
-
-  if position >= @size { return :unverified }
-  first_bad = @first_bad else return :good
-  if position < first_bad { :good } else if position == first_bad { :bad } else { :unverified }
-}
-
 // Replays a log, given the key and the trip's name that it was written with. A log that has no
 // seal is never clean, but its readings are still checked.
 pub fn verify(key: Key, trip: Str, log: [Entry], seal: Seal?) -> Verdict {
@@ -277,43 +241,7 @@ pub fn verify(key: Key, trip: Str, log: [Entry], seal: Seal?) -> Verdict {
       and seal is some(given)
       and is_seal_of(key, origin, log, given))
 
-  origin = trip_tag(key, trip)
-  Verdict {
-    size: log.size,
-    first_bad: find_bad_tag(key, origin, log),
-    ending: compare_with_seal(key, origin, log, seal),
-  }
-}
-
-fn compare_with_seal(key: Key, origin: Tag, log: [Entry], given: Seal?) -> Ending {
-  seal = given else return :no_seal
-  if not has_right_tag(key, origin, seal) { return :bad_seal }
-  if log.size < seal.count { return :truncated(seal.count - log.size) }
-  if log.size > seal.count { return :overlong(log.size - seal.count) }
-  last_tag = log.last()?.tag else origin
-  if last_tag == seal.last_tag { :complete } else { :wrong_last_tag }
-}
-
-// Whether a seal was made with this key for this trip, and hasn't been edited.
-fn has_right_tag(key: Key, origin: Tag, seal: Seal) -> Bool {
-  seal.tag == seal_tag(key, origin, seal.count, seal.last_tag)
-}
-
-// Each hash takes the stored tag before it, and not the last hash's result, so the processor can
-// overlap them. The two are equal for as long as the loop runs.
-fn find_bad_tag(key: Key, origin: Tag, log: [Entry]) -> Size? {
-  claim never allocates
-
-  var previous = origin
-  for position, entry in log {
-    invariant previous == tag_before(origin, log, position)
-      and fits_up_to(key, origin, log, position)
-
-    if entry.tag != reading_tag(key, position, previous, entry.reading) { return position }
-    previous = entry.tag
-  }
-
-  none
+  verdict_on(key, trip_tag(key, trip), log, seal)
 }
 
 // Verifies a log, and judges by its good readings whether the load kept to the terms. Only terms

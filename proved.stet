@@ -5,8 +5,8 @@
 // reported, or else the log holds the right hash of a message that the logger never tagged.
 // Likewise, two tags are proved to differ unless two messages that were really hashed collide.
 import ./coldchain {
-  Checkpoint, Entry, Key, Logger, Reading, Seal, Terms, fits_up_to, good_part, inspect, is_at_end,
-  is_seal_of, resume, tag_before, verify,
+  Checkpoint, Entry, Key, Logger, Reading, Seal, Terms, fits, fits_up_to, good_part, inspect,
+  is_at_end, is_seal_of, resume, tag_before, verify,
 }
 import ./key as keys { keyed_hash }
 import ./period as periods { period_holds_reading }
@@ -165,6 +165,13 @@ pub proof fn other_trips_log_is_refused(
   }
 
   if trip_message(trip) == trip_message(other_trip) { trip_message_omits_nothing(trip, other_trip) }
+
+  // Naming the first entry's message keeps the search short.
+  if write(key, other_trip, other_readings) returns other and other.log.size > 0 {
+    prove if origin != other_origin and fits(key, origin, other.log, 0) {
+      collide(key, message_at(origin, other.log, 0), message_at(other_origin, other.log, 0))
+    }
+  }
 }
 
 // The first entry that was changed or added, in its reading or its tag, is the one that's reported.
@@ -204,6 +211,10 @@ pub proof fn first_change_is_reported(
     if origin != other_origin and 0 < at < other.log.size {
       chains_stay_apart(key, origin, real.log, other_origin, other.log, 0, at - 1)
     }
+
+    // Naming what each trip could have hashed keeps the search short.
+    hashed_only_in_place(trip, origin, real, origin, found, at)
+    hashed_only_in_place(other_trip, other_origin, other, origin, found, at)
   }
 }
 
@@ -561,6 +572,24 @@ pub proof fn passing_load_was_measured(
         and entry.reading.time < period.end
         and period.start - entry.reading.time < terms.reach
     }
+  }
+}
+
+// The logger only hashed an entry's message if it had that reading there, after the same tag.
+proof fn hashed_only_in_place(
+  trip: Str,
+  origin: Tag,
+  real: Written,
+  found_origin: Tag,
+  found: [Entry],
+  at: Size,
+) {
+  require at < found.size
+
+  claim if was_hashed(trip, origin, real, message_at(found_origin, found, at)) {
+    at < real.log.size
+      and found[at].reading == real.log[at].reading
+      and tag_before(found_origin, found, at) == tag_before(origin, real.log, at)
   }
 }
 

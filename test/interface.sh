@@ -44,8 +44,6 @@ interface=$(stet doc ./coldchain.stet | without_comments | only_types 0)
 
 compare 'the interface' "$interface" <<'END'
 coldchain.stet
-pub data Entry { reading: Reading, tag: Tag }
-pub data Seal { count: Size, last_tag: Tag, tag: Tag }
 pub fn Logger.new(key: Key, trip: Str) -> Logger
 pub fn Logger.record(edit self, reading: Reading) -> Tag
 pub fn Logger.seal(take self) -> Seal
@@ -53,8 +51,6 @@ pub fn Logger.new_with_checkpoint(key: Key, trip: Str) -> (Logger, Checkpoint)
 pub fn Logger.record_with_checkpoint(edit self, reading: Reading) -> (Entry, Checkpoint)
 pub fn Logger.seal_with_checkpoint(take self) -> (Seal, Checkpoint)
 pub fn resume(key: Key, trip: Str, log: [Entry], kept: Checkpoint) -> Resumption
-pub fn Verdict.is_clean(self) -> Bool
-pub fn Verdict.status(self, position: Size) -> Status
 pub fn verify(key: Key, trip: Str, log: [Entry], seal: Seal?) -> Verdict
 pub fn inspect(key: Key, trip: Str, log: [Entry], seal: Seal?, terms: Terms) -> Report fails BadTerms
 key.stet
@@ -67,6 +63,11 @@ pub data Reading {
   sensor: u64,
   millidegrees: i32,
 }
+pub data Entry { reading: Reading, tag: Tag }
+pub data Seal { count: Size, last_tag: Tag, tag: Tag }
+verdict.stet
+pub fn Verdict.is_clean(self) -> Bool
+pub fn Verdict.status(self, position: Size) -> Status
 terms.stet
 pub data Terms {
   start: Moment? = none,
@@ -104,6 +105,11 @@ pub type Key = keys.Key
 pub type WrongKeySize = keys.WrongKeySize
 pub type Reading = tags.Reading
 pub type Tag = tags.Tag
+pub type Entry = tags.Entry
+pub type Seal = tags.Seal
+pub type Verdict = verdicts.Verdict
+pub type Ending = verdicts.Ending
+pub type Status = verdicts.Status
 pub type Terms = paperwork.Terms
 pub type SensorTerms = paperwork.SensorTerms
 pub type Allowances = paperwork.Allowances
@@ -130,15 +136,6 @@ pub unique type Resumption =
   | carry_on(Logger, Entry?)
   | already_ended(Seal)
   | refused
-pub type Verdict { size: Size, pub readonly first_bad: Size?, pub readonly ending: Ending }
-pub type Ending =
-  | complete
-  | truncated(Size)
-  | overlong(Size)
-  | wrong_last_tag
-  | bad_seal
-  | no_seal
-pub type Status = good | bad | unverified
 pub type Reason =
   | log_not_clean
   | no_period
@@ -163,6 +160,15 @@ pub type BadTerms =
   | sensor_named_twice(u64)
   | lowest_above_highest(u64)
   | negative_allowance(u64)
+pub type Verdict { size: Size, pub readonly first_bad: Size?, pub readonly ending: Ending }
+pub type Ending =
+  | complete
+  | truncated(Size)
+  | overlong(Size)
+  | wrong_last_tag
+  | bad_seal
+  | no_seal
+pub type Status = good | bad | unverified
 END
 
 exit $status

@@ -23,9 +23,9 @@ caught() {
 }
 
 # A verdict privately holds the tag that would seal the log as it was given, even if that was cut.
-caught coldchain.stet tag_to_seal '
+caught verdict.stet tag_to_seal '
   s/^pub type Verdict { /&tag_to_seal: Tag, /
-  s/^    size: log.size,$/& tag_to_seal: seal_tag(key, origin, log.size, log.last()?.tag else origin),/'
+  s/^    size: log.size,$/& tag_to_seal: tags.seal_tag(key, origin, log.size, log.last()?.tag else origin),/'
 
 # A private field is added to a type that spans several lines.
 caught coldchain.stet spare_tag 's/^  origin: Tag,$/& spare_tag: Tag = 0,/'

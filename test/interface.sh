@@ -44,14 +44,18 @@ interface=$(stet doc ./coldchain.stet | without_comments | only_types 0)
 
 compare 'the interface' "$interface" <<'END'
 coldchain.stet
+logging.stet (part of coldchain)
 pub fn Logger.new(key: Key, trip: Str) -> Logger
 pub fn Logger.record(edit self, reading: Reading) -> Tag
 pub fn Logger.seal(take self) -> Seal
+resuming.stet (part of coldchain)
 pub fn Logger.new_with_checkpoint(key: Key, trip: Str) -> (Logger, Checkpoint)
 pub fn Logger.record_with_checkpoint(edit self, reading: Reading) -> (Entry, Checkpoint)
 pub fn Logger.seal_with_checkpoint(take self) -> (Seal, Checkpoint)
 pub fn resume(key: Key, trip: Str, log: [Entry], kept: Checkpoint) -> Resumption
+verifying.stet (part of coldchain)
 pub fn verify(key: Key, trip: Str, log: [Entry], seal: Seal?) -> Verdict
+inspecting.stet (part of coldchain)
 pub fn inspect(key: Key, trip: Str, log: [Entry], seal: Seal?, terms: Terms) -> Report fails BadTerms
 key.stet
 pub data WrongKeySize { size: Size }
@@ -128,14 +132,6 @@ pub unique type Logger {
   pub readonly count: Size,
   pub readonly last_tag: Tag,
 }
-pub type Checkpoint =
-  | started(Tag)
-  | recorded(Size, Entry)
-  | ended(Seal)
-pub unique type Resumption =
-  | carry_on(Logger, Entry?)
-  | already_ended(Seal)
-  | refused
 pub type Reason =
   | log_not_clean
   | no_period
@@ -151,6 +147,14 @@ pub type Report {
   pub readonly not_in_terms: List<u64>,
   pub readonly reasons: List<Reason>,
 }
+pub type Checkpoint =
+  | started(Tag)
+  | recorded(Size, Entry)
+  | ended(Seal)
+pub unique type Resumption =
+  | carry_on(Logger, Entry?)
+  | already_ended(Seal)
+  | refused
 pub type Problem = too_cold(i32) | too_warm(i32) | silent
 pub type Tag = u64
 pub type BadTerms =

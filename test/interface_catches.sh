@@ -28,6 +28,6 @@ caught verdict.stet tag_to_seal '
   s/^    size: log.size,$/& tag_to_seal: tags.seal_tag(key, origin, log.size, log.last()?.tag else origin),/'
 
 # A private field is added to a type that spans several lines.
-caught coldchain.stet spare_tag 's/^  origin: Tag,$/& spare_tag: Tag = 0,/'
+caught logging.stet spare_tag 's/^  origin: Tag,$/& spare_tag: Tag = 0,/'
 
 exit $status

@@ -1,0 +1,87 @@
+// Says whether a log is what the logger wrote. verdict.stet replays it, and the claims are here.
+part of coldchain
+
+// Replays a log, given the key and the trip's name that it was written with. A log that has no
+// seal is never clean, but its readings are still checked.
+pub fn verify(key: Key, trip: Str, log: [Entry], seal: Seal?) -> Verdict {
+  spec origin = trip_tag(key, trip)
+
+  // Whoever edits a log or a seal can't keep the inspector from getting a verdict.
+  claim never panics
+  claim terminates
+
+  // The position is that of the first tag that doesn't fit, and there's none only if they all do.
+  claim if result.first_bad is some(at) {
+    at < log.size and fits_up_to(key, origin, log, at) and not fits(key, origin, log, at)
+  } else {
+    fits_up_to(key, origin, log, log.size)
+  }
+
+  // A reading is good exactly when it's in the log and before that position.
+  claim every i: Size {
+    (result.status(i) == :good) == (i < (result.first_bad else log.size))
+  }
+
+  claim every i: Size { (result.status(i) == :bad) == (result.first_bad == i) }
+
+  // A log is truncated exactly when it's shorter than a genuine seal says, whether or not its tags
+  // fit.
+  claim (result.ending is :truncated(_))
+    == (seal is some(given) and is_genuine(key, origin, given) and log.size < given.count)
+
+  // Each ending means just what its name says, and no log and seal fit two of them.
+  claim match result.ending {
+    :no_seal => seal is none
+    :bad_seal => seal is some(given) and not is_genuine(key, origin, given)
+    :truncated(missing) => seal is some(given) and log.size + missing == given.count
+    :overlong(extra) => seal is some(given)
+      and is_genuine(key, origin, given)
+      and extra > 0
+      and log.size == given.count + extra
+    :wrong_last_tag => seal is some(given)
+      and is_genuine(key, origin, given)
+      and log.size == given.count
+      and given.last_tag != tag_before(origin, log, log.size)
+    :complete => seal is some(given) and is_seal_of(key, origin, log, given)
+  }
+
+  // It's clean exactly when every tag fits, and a genuine seal has its count and its last tag.
+  claim result.is_clean()
+    == (fits_up_to(key, origin, log, log.size)
+      and seal is some(given)
+      and is_seal_of(key, origin, log, given))
+
+  verdict_on(key, trip_tag(key, trip), log, seal)
+}
+
+// The claims are written in terms of these definitions, which are never compiled.
+
+pub spec fn tag_before(origin: Tag, log: [Entry], position: Int) -> Tag {
+  require 0 <= position <= log.size
+
+  if position == 0 { origin } else { log[position - 1].tag }
+}
+
+// Whether an entry's tag is the keyed hash of its position, the tag before it and its reading.
+pub spec fn fits(key: Key, origin: Tag, log: [Entry], position: Size) -> Bool {
+  position < log.size
+    and log[position].tag == keyed_hash(
+      key,
+      reading_message(position, tag_before(origin, log, position), log[position].reading),
+    )
+}
+
+pub spec fn fits_up_to(key: Key, origin: Tag, log: [Entry], end: Size) -> Bool {
+  every position in 0..end { fits(key, origin, log, position) }
+}
+
+// Whether a seal's tag is the keyed hash of its trip, its count and its last tag.
+pub spec fn is_genuine(key: Key, origin: Tag, seal: Seal) -> Bool {
+  seal.tag == keyed_hash(key, seal_message(origin, seal.count, seal.last_tag))
+}
+
+pub spec fn is_seal_of(key: Key, origin: Tag, log: [Entry], seal: Seal) -> Bool {
+  is_genuine(key, origin, seal)
+    and seal.count == log.size
+    and seal.last_tag == tag_before(origin, log, log.size)
+}

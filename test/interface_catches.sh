@@ -10,7 +10,7 @@ status=0
 
 # caught FILE NAME SCRIPT edits a file with sed, and expects interface.sh to fail and show the name.
 caught() {
-  cp ./*.stet "$folder"
+  cp -R ./*.stet laws "$folder"
   sed "$3" "$1" > "$folder/$1"
   if ! (cd "$folder" && stet check coldchain.stet) > "$folder/output" 2>&1; then
     echo "FAILED: the copy that has $2 should compile"

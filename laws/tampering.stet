@@ -1,7 +1,7 @@
 // Laws that follow a log from the logger to the verifier.
 //
 // No proof can show that SipHash is hard to forge. So these say that tampering is either reported,
-// or else the log holds the right hash of a message that the logger never tagged.
+// or else that the log or the seal holds a tag that `is_forged`.
 part of proved
 
 pub data Written { log: List<Entry>, seal: Seal }
@@ -67,6 +67,9 @@ pub proof fn untouched_readings_stay_good(
 
 // A reading that was changed or added is never marked good, and the reported position is no later
 // than it.
+//
+// first_change_is_reported doesn't say all of this. It's only about the first change, and lets off
+// collisions. This is about each changed reading, even one that follows a forged tag.
 pub proof fn changed_reading_is_found(
   key: Key,
   trip: Str,
@@ -77,10 +80,12 @@ pub proof fn changed_reading_is_found(
 ) {
   require at < found.size, at >= readings.size or found[at].reading != readings[at]
 
+  spec origin = trip_tag(key, trip)
+
   claim if write(key, trip, readings) returns written
       and verify(key, trip, found, seal) returns verdict {
     (verdict.first_bad is some(reported) and reported <= at and verdict.status(at) != :good)
-      or is_forged_entry(key, trip_tag(key, trip), written.log, found, at)
+      or is_forged(key, trip, origin, written, message_at(origin, found, at), found[at].tag)
   }
 }
 
@@ -108,6 +113,9 @@ pub proof fn altered_reading_changes_later_tags(
 }
 
 // A shortened log is never clean, whatever seal comes with it.
+//
+// changed_seal_is_reported doesn't say all of this. It leaves out a log that comes with its real
+// seal or with none, and lets off trips' names that collide.
 pub proof fn cut_cannot_be_hidden(
   key: Key,
   trip: Str,
@@ -117,15 +125,19 @@ pub proof fn cut_cannot_be_hidden(
 ) {
   require found.size < readings.size
 
+  spec origin = trip_tag(key, trip)
+
   claim if write(key, trip, readings) returns written
       and verify(key, trip, found, seal) returns verdict {
     not verdict.is_clean()
-      or (seal is some(given) and is_forged_seal(key, trip_tag(key, trip), written.seal, given))
+      or (seal is some(given)
+        and is_forged(key, trip, origin, written, message_of_seal(origin, given), given.tag))
   }
 }
 
 // One key may serve many trips, and whoever edits a log may have all of their logs. The next three
-// laws hold for any other trip, so a tag that's borrowed from one doesn't count as forged.
+// laws hold for any other trip, and only let off a tag that's forged on both. So a tag that's
+// borrowed from another trip is covered.
 
 // A log and its seal can't stand in for another trip's.
 pub proof fn other_trips_log_is_refused(
@@ -182,9 +194,8 @@ pub proof fn first_change_is_reported(
       and write(key, other_trip, other_readings) returns other
       and is_first_change(real.log, found, at) {
     verify(key, trip, found, seal).first_bad == at
-      or (found[at].tag == keyed_hash(key, message)
-        and not was_hashed(trip, origin, real, message)
-        and not was_hashed(other_trip, other_origin, other, message))
+      or (is_forged(key, trip, origin, real, message, found[at].tag)
+        and is_forged(key, other_trip, other_origin, other, message, found[at].tag))
       or names_collide(key, trip, other_trip)
       or chains_collide(key, origin, real.log, other_origin, other.log, min(at, other.log.size))
   }
@@ -224,9 +235,8 @@ pub proof fn changed_seal_is_reported(
       and write(key, other_trip, other_readings) returns other
       and seal != real.seal {
     verify(key, trip, found, seal).ending is :bad_seal
-      or (seal.tag == keyed_hash(key, message)
-        and not was_hashed(trip, origin, real, message)
-        and not was_hashed(other_trip, trip_tag(key, other_trip), other, message))
+      or (is_forged(key, trip, origin, real, message, seal.tag)
+        and is_forged(key, other_trip, trip_tag(key, other_trip), other, message, seal.tag))
       or names_collide(key, trip, other_trip)
   }
 }
@@ -262,18 +272,14 @@ spec fn was_hashed(trip: Str, origin: Tag, written: Written, message: [u8]) -> B
     or any i in 0..written.log.size { message == message_at(origin, written.log, i) }
 }
 
-// Whether `found[at]` has the right hash of a message that isn't among those of the real log.
-spec fn is_forged_entry(key: Key, origin: Tag, real: [Entry], found: [Entry], at: Size) -> Bool {
-  require at < found.size
-
-  message = message_at(origin, found, at)
-  found[at].tag == keyed_hash(key, message)
-    and every i in 0..real.size { message_at(origin, real, i) != message }
-}
-
-// Whether `found` has the right hash of a message that isn't the real seal's.
-spec fn is_forged_seal(key: Key, origin: Tag, real: Seal, found: Seal) -> Bool {
-  message = seal_message(origin, found.count, found.last_tag)
-  found.tag == keyed_hash(key, message)
-    and message != seal_message(origin, real.count, real.last_tag)
+// Whether a tag is the right one for a message that the logger never hashed on this trip.
+spec fn is_forged(
+  key: Key,
+  trip: Str,
+  origin: Tag,
+  written: Written,
+  message: [u8],
+  tag: Tag,
+) -> Bool {
+  tag == keyed_hash(key, message) and not was_hashed(trip, origin, written, message)
 }

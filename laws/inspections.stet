@@ -193,4 +193,14 @@ pub proof fn passing_load_was_measured(
         and period.start - entry.reading.time < terms.reach
     }
   }
+
+  // Going by way of the sensor's own readings keeps the search short.
+  if inspect(key, trip, log, seal, terms) returns report
+      and report.passes()
+      and report.period is some(period) {
+    prove good_part(log, report.verdict) == log and report.sensors[which].extremes is not none
+    prove any it in readings_of(log, terms.sensors[which].sensor) {
+      it.time < period.end and period.start - it.time < terms.reach
+    }
+  }
 }

@@ -163,8 +163,6 @@ pub proof fn other_trips_log_is_refused(
       or chains_collide(key, origin, other.log, other_origin, other.log, min(1, other.log.size))
   }
 
-  if trip_message(trip) == trip_message(other_trip) { trip_message_omits_nothing(trip, other_trip) }
-
   // Naming the first entry's message keeps the search short.
   if write(key, other_trip, other_readings) returns other and other.log.size > 0 {
     prove if origin != other_origin and fits(key, origin, other.log, 0) {

@@ -228,6 +228,9 @@ A program doesn't compile if it prints, logs, encodes or compares a Key, prints,
 - They cover each restart by itself, given the latest checkpoint. `resume` can't tell that a checkpoint is an old one, or that the trip's logger is still in use.
 - They say nothing of running out of memory, of timing, or of reading the key out of the process's memory.
 
+## Upgrading
+`Entry`, `Seal`, `Ending` and `Status` have moved between the package's files. They're imported and saved just as before. But if your program has recorded them with `stet accept`, as it has if it saves checkpoints, `stet check` stops once with `old-bytes`. Confirm that they're the same types with the `OLD=NEW` pairs that it prints, all in one `stet accept` command. Don't mark them as lost.
+
 ## Changing the package
 Start at coldchain.stet, which has a part for each job, and at NOTES.md, which has the rules to keep. The laws that span several calls are in laws/. Check a change with `stet prove --thorough`, and then `stet test --thorough --scripts`.
 

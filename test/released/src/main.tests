@@ -1,5 +1,5 @@
 import codec
-import acme/coldchain { Allowances, Key, Logger, Reading, SensorTerms, Terms }
+import acme/coldchain { Key, Logger }
 
 const trip = "load 1"
 const eight = Moment.from_seconds(1_800_000_000)
@@ -109,4 +109,59 @@ test "a trip carries on from the old build's checkpoint, whose entry wasn't stor
   expect seal.tag == 14268253887985355977
   expect Stored { log: [missing], seal } == read_back<Stored>(whole_trip)
   expect coldchain.verify(key(), trip, [missing], seal).is_clean()
+}
+
+test "every field and case of every type is saved as before" {
+  entry = Entry { reading, tag: 11 }
+  seal = Seal { count: 12, last_tag: 13, tag: 14 }
+  allowances = Allowances { too_cold: 1m, too_warm: 2m, silent: 3m }
+  sensor_terms = SensorTerms { sensor: 15, lowest: -25_000, highest: -15_000, allowances }
+  totals = Totals { in_range: 4m, too_cold: 5m, too_warm: 6m, silent: 7m }
+  extremes = Extremes { lowest: 1_000, highest: 9_000 }
+  stretch = Stretch { start: eight, end: eight + 6m, problem: :too_warm(9_000) }
+  value = EveryType {
+    reading,
+    tag: u64.max_value(),
+    entry,
+    seal,
+    checkpoints: [:started(16), :recorded(17, entry), :ended(seal)],
+    endings: [:complete, :truncated(18), :overlong(19), :wrong_last_tag, :bad_seal, :no_seal],
+    statuses: [:good, :bad, :unverified],
+    allowances,
+    sensor_terms,
+    terms: Terms { start: eight, end: eight + 1h, reach: 15m, sensors: [sensor_terms] },
+    period: Period { start: eight, end: eight + 22m },
+    reasons: [
+      :log_not_clean,
+      :no_period,
+      :too_cold(20),
+      :too_warm(21),
+      :silent(22),
+      :out_of_order(23),
+      :stopped_out_of_range(24),
+    ],
+    totals,
+    extremes,
+    problems: [:too_cold(1_000), :too_warm(9_000), :silent],
+    stretch,
+    sensor_report: SensorReport { sensor: 25, totals, extremes, stretches: [stretch] },
+  }
+
+  hex = [
+    "91000df00e501dbb30e335c83a935ec268b66df373c579dc970b9964bc8bcb56d2cdde83241f373af4611e00",
+    "aa0d3e176506c132af1928231e0080982817650683d2ad64bc45e40d0e0c82c57964bc834f6acdb5d8c61904",
+    "10011e008098281765060b63c1372819e803c132af192823c0f65b840b23b66da685cdb539a761833728f65b",
+    "32af1b008793031b0095ba0a1b000e270739973a0f63c0b8cbc0cf3ac010e766c048b8c160c912c17b1c13c0",
+    "a663c03acec00e89820b23a68519e803192823833728f65b32af1b008793031b0095ba0a1b000e270767c034",
+    "edc0ed79c1372814c132af15c1f65b16c1f39417c15ae71818834f6acdb5d8c6190410011e00809828176506",
+    "843728f65b32af74d91b00a3e1111b00b108191b002a75151b001c4e0e63c1c7db10c2da4e1182c57964bc83",
+    "4f6acdb5d8c6190410011e008098281765060bc10ba583d2ad64bc45e40d0e0c1fffffffffffffffff84c268",
+    "dc97cdb54ed8820b23a68519e803192823843728f65b32af74d91b00a3e1111b00b108191b002a75151b001c",
+    "4e0e1819a103241f373af4611e00aa0d3e176506c132af1928231e0080982817650684851c241f4f51f4611b",
+    "00e9a4351e00242cff176506a1040b23b66da685cdb539a761833728f65b32af1b008793031b0095ba0a1b00",
+    "0e270739973a0f1e0080982817650682241ff4611e001a46771765061e00809828176506",
+  ].join("")
+
+  expect codec.hex(bytes.encode(value)) == hex
+  expect bytes.try_decode<EveryType>(codec.from_hex(hex) else panic("it's hex")) == value
 }

@@ -1,6 +1,12 @@
 // Tags a trip's readings, and seals its log.
 part of coldchain
 
+// A reading and its tag, as the host stores them.
+pub data Entry { reading: Reading, tag: Tag }
+
+// How a log ended. Its own tag stops someone who cuts the log from writing a seal to match.
+pub data Seal { count: Size, last_tag: Tag, tag: Tag }
+
 // Tags one trip's readings, in order. It can't be copied, since that would fork the chain.
 pub unique type Logger {
   key: Key,

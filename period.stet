@@ -1,5 +1,5 @@
 // The time over which a load is judged. The terms give it, or the log supplies what they leave out.
-import ./tags { Entry }
+import ./coldchain { Entry }
 import ./terms as paperwork { SensorTerms, Terms, is_named }
 
 // It runs from `start` up to but not including `end`.

@@ -1,8 +1,9 @@
 // Judges a load by the good part of its log. This module never sees the key.
+import ./coldchain { Entry }
 import ./period as periods { Period, period_of }
 import ./reasons as failing { Faults, Reason, are_faults_of, faults_in_readings, reasons_to_fail }
 import ./sensor as one_sensor { SensorReport, Totals, adds_up, blank_report, is_true_to, judge }
-import ./tags { Entry, Reading }
+import ./tags { Reading }
 import ./terms as paperwork { SensorTerms, Terms, are_distinct, is_named }
 import ./verdict as verdicts { Verdict }
 

@@ -13,12 +13,6 @@ pub data Reading {
   millidegrees: i32,
 }
 
-// A reading and its tag, as the host stores them.
-pub data Entry { reading: Reading, tag: Tag }
-
-// How a log ended. Its own tag stops someone who cuts the log from writing a seal to match.
-pub data Seal { count: Size, last_tag: Tag, tag: Tag }
-
 // Returns the trip's tag, which is the origin of its chain.
 pub fn trip_tag(key: Key, trip: Str) -> Tag {
   // The whole name is hashed, exactly as it's given.
@@ -54,11 +48,6 @@ pub fn reading_message(position: Size, previous: Tag, reading: Reading) -> [u8; 
 // `origin` is the trip's tag, so a seal fits only the trip that it was made for.
 pub fn seal_tag(key: Key, origin: Tag, count: Size, last_tag: Tag) -> Tag {
   keyed_hash(key, seal_message(origin, count, last_tag))
-}
-
-// Whether a seal was made with this key for this trip, and hasn't been edited.
-pub fn has_right_tag(key: Key, origin: Tag, seal: Seal) -> Bool {
-  seal.tag == seal_tag(key, origin, seal.count, seal.last_tag)
 }
 
 pub fn seal_message(origin: Tag, count: Size, last_tag: Tag) -> [u8; 25] {

@@ -1,24 +1,10 @@
 // What replaying a log shows. Only this module can make a Verdict.
+import ./coldchain { Ending, Entry, Seal, Status }
 import ./key { Key }
-import ./tags { Entry, Seal, Tag, has_right_tag, reading_tag }
+import ./tags { Tag, reading_tag, seal_tag }
 
 // What `verify` found. `first_bad` is the position, from 0, of the first tag that doesn't fit.
 pub type Verdict { size: Size, pub readonly first_bad: Size?, pub readonly ending: Ending }
-
-// How the end of a log compares with its seal.
-pub type Ending =
-  // The log has the sealed count and the sealed last tag.
-  | complete
-  // The log is short of the sealed count by this many readings.
-  | truncated(Size)
-  // The log is over the sealed count by this many readings.
-  | overlong(Size)
-  // The log has the sealed count, but ends with another tag.
-  | wrong_last_tag
-  // The seal was edited, or is for another key or trip, so readings may be missing.
-  | bad_seal
-  // There's no seal, so readings may be missing.
-  | no_seal
 
 // Whether every tag fits and the log is all that was sealed.
 pub fn Verdict.is_clean(self) -> Bool {
@@ -26,9 +12,6 @@ pub fn Verdict.is_clean(self) -> Bool {
 
   @first_bad is none and @ending is :complete
 }
-
-// The first reading whose tag doesn't fit is bad, and all those after it are unverified.
-pub type Status = good | bad | unverified
 
 // Says whether the reading at a position can be trusted. One that isn't in the log is unverified.
 pub fn Verdict.status(self, position: Size) -> Status {
@@ -64,6 +47,11 @@ pub fn find_bad_tag(key: Key, origin: Tag, log: [Entry]) -> Size? {
   }
 
   none
+}
+
+// Whether a seal was made with this key for this trip, and hasn't been edited.
+pub fn has_right_tag(key: Key, origin: Tag, seal: Seal) -> Bool {
+  seal.tag == seal_tag(key, origin, seal.count, seal.last_tag)
 }
 
 fn compare_with_seal(key: Key, origin: Tag, log: [Entry], given: Seal?) -> Ending {

@@ -1,6 +1,24 @@
 // Says whether a log is what the logger wrote. verdict.stet replays it, and the claims are here.
 part of coldchain
 
+// How the end of a log compares with its seal.
+pub type Ending =
+  // The log has the sealed count and the sealed last tag.
+  | complete
+  // The log is short of the sealed count by this many readings.
+  | truncated(Size)
+  // The log is over the sealed count by this many readings.
+  | overlong(Size)
+  // The log has the sealed count, but ends with another tag.
+  | wrong_last_tag
+  // The seal was edited, or is for another key or trip, so readings may be missing.
+  | bad_seal
+  // There's no seal, so readings may be missing.
+  | no_seal
+
+// The first reading whose tag doesn't fit is bad, and all those after it are unverified.
+pub type Status = good | bad | unverified
+
 // Replays a log, given the key and the trip's name that it was written with. A log that has no
 // seal is never clean, but its readings are still checked.
 pub fn verify(key: Key, trip: Str, log: [Entry], seal: Seal?) -> Verdict {

@@ -45,6 +45,8 @@ interface=$(stet doc ./coldchain.stet | without_comments | only_types 0)
 compare 'the interface' "$interface" <<'END'
 coldchain.stet
 logging.stet (part of coldchain)
+pub data Entry { reading: Reading, tag: Tag }
+pub data Seal { count: Size, last_tag: Tag, tag: Tag }
 pub fn Logger.new(key: Key, trip: Str) -> Logger
 pub fn Logger.record(edit self, reading: Reading) -> Tag
 pub fn Logger.seal(take self) -> Seal
@@ -67,8 +69,6 @@ pub data Reading {
   sensor: u64,
   millidegrees: i32,
 }
-pub data Entry { reading: Reading, tag: Tag }
-pub data Seal { count: Size, last_tag: Tag, tag: Tag }
 verdict.stet
 pub fn Verdict.is_clean(self) -> Bool
 pub fn Verdict.status(self, position: Size) -> Status
@@ -109,11 +109,7 @@ pub type Key = keys.Key
 pub type WrongKeySize = keys.WrongKeySize
 pub type Reading = tags.Reading
 pub type Tag = tags.Tag
-pub type Entry = tags.Entry
-pub type Seal = tags.Seal
 pub type Verdict = verdicts.Verdict
-pub type Ending = verdicts.Ending
-pub type Status = verdicts.Status
 pub type Terms = paperwork.Terms
 pub type SensorTerms = paperwork.SensorTerms
 pub type Allowances = paperwork.Allowances

@@ -38,7 +38,7 @@ pub type BadTerms = paperwork.BadTerms
 
 pub type Report = reports.Report
 pub type Period = periods.Period
-pub type Reason = failing.Reason
+pub type Reason = reports.Reason
 pub type SensorReport = one_sensor.SensorReport
 pub type Totals = one_sensor.Totals
 pub type Extremes = one_sensor.Extremes

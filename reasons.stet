@@ -1,22 +1,9 @@
 // Why a load fails.
 import ./period as periods { Period }
+import ./report as reports { Reason }
 import ./sensor as one_sensor { Totals }
 import ./tags { Reading }
 import ./terms as paperwork { Allowances, SensorTerms }
-
-// All but the first two name a sensor.
-pub type Reason =
-  | log_not_clean
-  | no_period
-  // It's over that allowance.
-  | too_cold(u64)
-  | too_warm(u64)
-  // It's over that allowance, or is silent for the whole period.
-  | silent(u64)
-  // One of its readings has an earlier time than one that was recorded before it.
-  | out_of_order(u64)
-  // The terms give no end, and it was too cold or too warm when it last read.
-  | stopped_out_of_range(u64)
 
 // What counts against one sensor in the terms.
 pub data Faults {

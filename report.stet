@@ -1,7 +1,7 @@
 // Judges a load by the good part of its log. This module never sees the key.
 import ./coldchain { Entry }
 import ./period as periods { Period, period_of }
-import ./reasons as failing { Faults, Reason, are_faults_of, faults_in_readings, reasons_to_fail }
+import ./reasons as failing { Faults, are_faults_of, faults_in_readings, reasons_to_fail }
 import ./sensor as one_sensor { SensorReport, Totals, adds_up, blank_report, is_true_to, judge }
 import ./tags { Reading }
 import ./terms as paperwork { SensorTerms, Terms, are_distinct, is_named }
@@ -19,6 +19,20 @@ pub type Report {
   // Every reason that the load fails: first the log's, then the period's, and then each sensor's.
   pub readonly reasons: List<Reason>,
 }
+
+// All but the first two name a sensor.
+pub type Reason =
+  | log_not_clean
+  | no_period
+  // It's over that allowance.
+  | too_cold(u64)
+  | too_warm(u64)
+  // It's over that allowance, or is silent for the whole period.
+  | silent(u64)
+  // One of its readings has an earlier time than one that was recorded before it.
+  | out_of_order(u64)
+  // The terms give no end, and it was too cold or too warm when it last read.
+  | stopped_out_of_range(u64)
 
 // Whether the log is clean, there's a period, and no sensor gives a reason to fail.
 pub fn Report.passes(self) -> Bool { @reasons.is_empty() }

@@ -86,7 +86,6 @@ report.stet
 pub fn Report.passes(self) -> Bool
 period.stet
 pub data Period { start: Moment, end: Moment } where start < end
-reasons.stet
 sensor.stet
 pub data SensorReport {
   sensor: u64,
@@ -116,7 +115,7 @@ pub type Allowances = paperwork.Allowances
 pub type BadTerms = paperwork.BadTerms
 pub type Report = reports.Report
 pub type Period = periods.Period
-pub type Reason = failing.Reason
+pub type Reason = reports.Reason
 pub type SensorReport = one_sensor.SensorReport
 pub type Totals = one_sensor.Totals
 pub type Extremes = one_sensor.Extremes
@@ -128,6 +127,13 @@ pub unique type Logger {
   pub readonly count: Size,
   pub readonly last_tag: Tag,
 }
+pub type Report {
+  pub readonly verdict: Verdict,
+  pub readonly period: Period?,
+  pub readonly sensors: List<SensorReport>,
+  pub readonly not_in_terms: List<u64>,
+  pub readonly reasons: List<Reason>,
+}
 pub type Reason =
   | log_not_clean
   | no_period
@@ -136,13 +142,6 @@ pub type Reason =
   | silent(u64)
   | out_of_order(u64)
   | stopped_out_of_range(u64)
-pub type Report {
-  pub readonly verdict: Verdict,
-  pub readonly period: Period?,
-  pub readonly sensors: List<SensorReport>,
-  pub readonly not_in_terms: List<u64>,
-  pub readonly reasons: List<Reason>,
-}
 pub type Checkpoint =
   | started(Tag)
   | recorded(Size, Entry)

@@ -3,8 +3,8 @@
 # commit 4026aa8, and expects it to be released with no edit and nothing to accept. The release also
 # runs that program's tests, which read back what it saved then.
 #
-# If the release fails, real hosts would stop in the same way. So mend the package, and don't follow
-# the error's advice to run `stet accept`.
+# If that fails, real hosts would stop in the same way. So mend the package, and don't edit the
+# program or follow the error's advice to run `stet accept`.
 set -eu
 
 folder=$(mktemp -d)
@@ -20,7 +20,8 @@ cp -R test/released "$folder/host"
 cd "$folder/host"
 stet add ../package acme/coldchain > /dev/null
 
-# A build isn't enough, since it lets some changes by that a release stops for.
+# Only a check covers labels.stet, and only a release stops for every change to a saved type.
+stet check
 stet release
 
 # That only covers the types that the program has recorded, so it has to be impossible to save any

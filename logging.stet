@@ -53,7 +53,7 @@ pub fn Logger.seal(take self) -> Seal {
   Seal { count: @count, last_tag: @last_tag, tag: seal_tag(@key, @origin, @count, @last_tag) }
 }
 
-// For claims: whether a logger has this key and this trip.
-pub spec fn Logger.is_for(self, key: Key, origin: Tag) -> Bool {
-  identical(@key, key) and @origin == origin
+// For claims: whether a logger has this key, and is for the trip whose tag is `start`.
+pub spec fn Logger.is_for(self, key: Key, start: Tag) -> Bool {
+  identical(@key, key) and @origin == start
 }

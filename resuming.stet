@@ -102,21 +102,22 @@ fn leads_to(key: Key, origin: Tag, log: [Entry], count: Size, last: Entry) -> Bo
     and last.tag == reading_tag(key, position, earlier.last()?.tag else origin, last.reading)
 }
 
-// The claims are written in terms of these definitions, which are never compiled.
+// The claims are written in terms of these definitions, which are never compiled. As in
+// verifying.stet, `start` is the trip's tag.
 
 // Whether a checkpoint is that of an open trip that has recorded just this log.
-pub spec fn is_at_end(origin: Tag, log: [Entry], kept: Checkpoint) -> Bool {
+pub spec fn is_at_end(start: Tag, log: [Entry], kept: Checkpoint) -> Bool {
   match kept {
-    :started(tag) => log.size == 0 and tag == origin
+    :started(tag) => log.size == 0 and tag == start
     :recorded(count, last) => log.size == count and count > 0 and log[count - 1] == last
     :ended(_) => false
   }
 }
 
 // Whether a checkpoint holds an entry that would fit next in a log.
-pub spec fn is_one_past_end(key: Key, origin: Tag, log: [Entry], kept: Checkpoint) -> Bool {
+pub spec fn is_one_past_end(key: Key, start: Tag, log: [Entry], kept: Checkpoint) -> Bool {
   kept is :recorded(count, last)
     and count == log.size + 1
     and last.tag
-      == keyed_hash(key, reading_message(log.size, tag_before(origin, log, log.size), last.reading))
+      == keyed_hash(key, reading_message(log.size, tag_before(start, log, log.size), last.reading))
 }

@@ -72,34 +72,35 @@ pub fn verify(key: Key, trip: Str, log: [Entry], seal: Seal?) -> Verdict {
   verdict_on(key, trip_tag(key, trip), log, seal)
 }
 
-// The claims are written in terms of these definitions, which are never compiled.
+// The claims are written in terms of these definitions, which are never compiled. Their `start` is
+// the trip's tag. It can't be called `origin`, as in the code, since hosts may use it as a label.
 
-pub spec fn tag_before(origin: Tag, log: [Entry], position: Int) -> Tag {
+pub spec fn tag_before(start: Tag, log: [Entry], position: Int) -> Tag {
   require 0 <= position <= log.size
 
-  if position == 0 { origin } else { log[position - 1].tag }
+  if position == 0 { start } else { log[position - 1].tag }
 }
 
 // Whether an entry's tag is the keyed hash of its position, the tag before it and its reading.
-pub spec fn fits(key: Key, origin: Tag, log: [Entry], position: Size) -> Bool {
+pub spec fn fits(key: Key, start: Tag, log: [Entry], position: Size) -> Bool {
   position < log.size
     and log[position].tag == keyed_hash(
       key,
-      reading_message(position, tag_before(origin, log, position), log[position].reading),
+      reading_message(position, tag_before(start, log, position), log[position].reading),
     )
 }
 
-pub spec fn fits_up_to(key: Key, origin: Tag, log: [Entry], end: Size) -> Bool {
-  every position in 0..end { fits(key, origin, log, position) }
+pub spec fn fits_up_to(key: Key, start: Tag, log: [Entry], end: Size) -> Bool {
+  every position in 0..end { fits(key, start, log, position) }
 }
 
 // Whether a seal's tag is the keyed hash of its trip, its count and its last tag.
-pub spec fn is_genuine(key: Key, origin: Tag, seal: Seal) -> Bool {
-  seal.tag == keyed_hash(key, seal_message(origin, seal.count, seal.last_tag))
+pub spec fn is_genuine(key: Key, start: Tag, seal: Seal) -> Bool {
+  seal.tag == keyed_hash(key, seal_message(start, seal.count, seal.last_tag))
 }
 
-pub spec fn is_seal_of(key: Key, origin: Tag, log: [Entry], seal: Seal) -> Bool {
-  is_genuine(key, origin, seal)
+pub spec fn is_seal_of(key: Key, start: Tag, log: [Entry], seal: Seal) -> Bool {
+  is_genuine(key, start, seal)
     and seal.count == log.size
-    and seal.last_tag == tag_before(origin, log, log.size)
+    and seal.last_tag == tag_before(start, log, log.size)
 }

@@ -1,5 +1,8 @@
 # Notes
 
+## Open question
+Should `Verdict` be declared in the coldchain module, as it was at commit 4026aa8? Neither it nor a `Report` can be saved, but a host's saved record can hold one in a field that it marks `skip`. Such a host builds with nothing to confirm, but has to run a plain `stet accept` once before its next release. Moving `Verdict` would spare it that, but would open its fields to all the parts of coldchain.stet, so it stays in verdict.stet.
+
 ## Rules that must always hold
 1. A log that the package wrote and nobody changed verifies clean.
 2. Each tag depends on its reading's time, sensor and temperature, and on the tag before it, so altering a reading invalidates every later tag.
@@ -16,6 +19,7 @@
 11. Each sensor's four totals add up to exactly the period, or are all zero if there's none. Its stretches never overlap, and those of each kind add up to that kind's total.
 12. No time is counted as in range unless a good reading within the limits covers it.
 13. Terms that give both times have just that period, whatever the log holds, and only they can be refused for their period. A period that's found gives the same report as if the terms had given it, except that only with no end given can a sensor have stopped out of range.
+14. A program that built against commit 4026aa8 builds with no edit and nothing to confirm, whichever of the package's types it saves, and reads back all that it saved. So each type that can be saved keeps its name, its shape and the module that declares it, and each public function keeps its parameters' names.
 
 ## Other rules
 - Every reading is tagged as it's given. No time or temperature is refused as implausible, and a log that's out of order still verifies clean.

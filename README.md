@@ -217,7 +217,7 @@ It's proved that terms are refused, the period is chosen, time is counted and lo
 It's only tested which reasons a failed load gets and in what order, which sensor a refusal names when several have the same fault, and that ten million readings take under a minute. The tests also compare whole reports with those of a slow model.
 
 ### Saved values
-It's only tested that a program which recorded its saved types against commit 4026aa8 can be released with today's package, with no edit and nothing to accept, and reads back what it saved. The test covers every type of the package that can be saved.
+It's only tested that a program which recorded its saved types against commit 4026aa8 can be released with today's package, with no edit and nothing to accept, and reads back what it saved. The test covers every type of the package that can be saved. A `Verdict` or a `Report` can't be, and a program whose saved record holds one in a `skip` field has to run `stet accept` once before its next release.
 
 ### Panics and the key
 It's proved that logging, resuming, verifying and inspecting always finish. Neither they nor making a key can panic, except to stop a trip from having more than 2^56 readings. A key is refused exactly when it isn't 16 bytes long, and the failure holds only its size.
@@ -236,4 +236,4 @@ Start at coldchain.stet, which has a part for each job, and at NOTES.md, which h
 
 Only key.stet can read a key's bytes, but no proof rules out a new function that gives them away, or that seals a logger in mid-trip. So test/interface.sh fails when key.stet or the package's interface gains a declaration, a case or a field, until someone has looked at it and listed it there.
 
-Stet knows a saved type by the module that declares it, so moving one stops the hosts that save it, even if its bytes stay the same. test/upgrade.sh catches that, and any other change to such a type, by releasing the program in test/released against the package.
+Stet knows a saved type by the module that declares it, so moving one stops the hosts that save it, even if its bytes stay the same. test/upgrade.sh catches that, or a change to its fields or cases, by releasing the program in test/released against the package.
